@@ -1,0 +1,23 @@
+# Notes
+
+## Open questions about the spec
+- **Is the player told the tolerance?** The spec only says that it's fixed. Here it's announced, and
+  the chart reasons with it, and with the fact that notes are whole numbers.
+- **May a proof lean on how piles are dealt?** Here it may not. The thumps force a pick when it has
+  the middle note in every pile of whole-number notes that would have sounded the same, whether or
+  not the market would deal that pile.
+- **What is a wrong pick called?** The spec names only proved and lucky. A wrong pick is called wrong.
+
+## Rules that must always hold
+1. The notes and my ear's tolerance never change during a game, and every thump tells the truth
+   about them.
+2. The chart never tells me something that doesn't follow from my thumps.
+3. My pick is called proved only when my thumps force it.
+4. My pick is called lucky only when it's right and my thumps really left room for it to be wrong.
+5. I'm never dealt a pile whose middle melon can't be told from the others, so enough thumping
+   always earns a proof.
+6. Until the game ends, I learn nothing about the notes except through my thumps.
+
+## Other rules
+- A gap of exactly the tolerance is too close to call.
+- Two melons may share a note, but none shares the middle melon's.
