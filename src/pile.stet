@@ -1,0 +1,97 @@
+// A pile of melons, and how one is dealt.
+import random
+import ./ear { Tolerance, hear, sound_of }
+
+// A melon's position in the pile.
+pub type Melon = Int
+
+// Only an odd pile has a middle, and each melon needs a letter for its name.
+pub type PileSize = Int where 3 <= it <= 25 and it % 2 == 1, "must be an odd number from 3 to 25"
+
+pub type Pile {
+  pub readonly notes: List<Int>,
+  pub readonly tolerance: Tolerance,
+  pub readonly middle: Melon,
+}
+  claim 3 <= @notes.size <= 25 and @notes.size % 2 == 1 and 0 <= @middle < @notes.size
+  claim is_middle(@notes, @middle)
+  claim is_distinguishable(@notes, @tolerance, @middle)
+
+// Neither the higher notes nor the lower ones are a majority.
+pub spec fn is_middle(notes: [Int], melon: Int) -> Bool {
+  0 <= melon < notes.size
+    and range_list(0, notes.size).count(other => notes[other] > notes[melon]) <= notes.size / 2
+    and range_list(0, notes.size).count(other => notes[other] < notes[melon]) <= notes.size / 2
+}
+
+// Some melon, which may be one of the two, sounds different beside `a` than beside `b`.
+pub spec fn can_tell_apart(notes: [Int], tolerance: Int, a: Int, b: Int) -> Bool {
+  0 <= a < notes.size and 0 <= b < notes.size and any third in 0..notes.size {
+    sound_of(notes[a], notes[third], tolerance) != sound_of(notes[b], notes[third], tolerance)
+  }
+}
+
+pub spec fn is_distinguishable(notes: [Int], tolerance: Int, melon: Int) -> Bool {
+  every other in 0..notes.size {
+    other == melon or can_tell_apart(notes, tolerance, melon, other)
+  }
+}
+
+pub fn all_melons(size: Size) -> List<Melon> {
+  claim result == range_list(0, size)
+
+  List.filled_by(size, melon => melon)
+}
+
+fn has_middle_note(notes: [Int], melon: Melon) -> Bool {
+  require 0 <= melon < notes.size
+  claim result == is_middle(notes, melon)
+
+  melons = all_melons(notes.size)
+  higher = melons.count(other => notes[other] > notes[melon])
+  lower = melons.count(other => notes[other] < notes[melon])
+  max(higher, lower) <= notes.size / 2
+}
+
+fn sounds_differ(notes: [Int], tolerance: Tolerance, a: Melon, b: Melon) -> Bool {
+  require 0 <= a < notes.size, 0 <= b < notes.size
+  claim result == can_tell_apart(notes, tolerance, a, b)
+
+  notes.any(third => hear(notes[a], third, tolerance) != hear(notes[b], third, tolerance))
+}
+
+// Returns none unless the notes have a middle melon that can be told from each of the others.
+pub fn Pile.of(take notes: List<Int>, tolerance: Tolerance) -> Pile? {
+  claim if result is some(pile) { pile.notes == old notes and pile.tolerance == tolerance }
+
+  melons = all_melons(try PileSize.of(notes.size))
+  middle = try melons.find_where(melon => has_middle_note(notes, melon))
+  if melons.any(other => other != middle and not sounds_differ(notes, tolerance, middle, other)) {
+    return none
+  }
+
+  Pile { notes, tolerance, middle }
+}
+
+// Without a melon that sounds like the middle one, the game would be plain sorting. A perfect ear
+// is never fooled, so it gets plain sorting.
+fn Pile.is_worth_playing(self) -> Bool {
+  middle_note = @notes[@middle]
+  alike = @notes.count(note => hear(note, middle_note, @tolerance) is :too_close)
+  @tolerance == 0 or alike > 1
+}
+
+// Draws piles until one is fair and worth playing. The same arguments always give the same pile.
+pub fn deal(size: PileSize, tolerance: Tolerance, seed: u64) -> Pile {
+  claim result.notes.size == size and result.tolerance == tolerance
+
+  // At this spread, a melon sounds like two or three others.
+  spread = size * (tolerance + 1) * 3 / 4
+  lowest = 100 + spread
+  var rng = random.new(seed)
+  loop {
+    var notes = List<Int>()
+    for _ in 0..size { notes.push(rng.between(lowest, lowest + spread)) }
+    if Pile.of(notes, tolerance) is some(pile) and pile.is_worth_playing() { return pile }
+  }
+}
