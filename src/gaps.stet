@@ -1,0 +1,85 @@
+// The tightest bounds on the differences between unknown whole numbers, kept up to date as bounds
+// are added. This is a table of longest paths, in which each added bound is an edge.
+
+pub type Gaps { pub readonly size: Size, rows: List<List<Int?>> }
+  claim @rows.size == @size and every row in @rows { row.size == @size }
+  claim is_closed(@rows)
+
+spec fn cell(rows: [List<Int?>], a: Int, b: Int) -> Int? {
+  if 0 <= a < rows.size and 0 <= b < rows[a].size { rows[a][b] } else { none }
+}
+
+// No two bounds add up to a better one than the table has.
+spec fn is_closed(rows: [List<Int?>]) -> Bool {
+  (every a in 0..rows.size { cell(rows, a, a) == 0 }) and every a in 0..rows.size {
+    every b in 0..rows.size {
+      every c in 0..rows.size {
+        if cell(rows, a, b) is some(first) and cell(rows, b, c) is some(second) {
+          cell(rows, a, c) is some(whole) and whole >= first + second
+        }
+      }
+    }
+  }
+}
+
+pub spec fn Gaps.bound(self, a: Int, b: Int) -> Int? { cell(@rows, a, b) }
+
+// Whether these notes are within every bound.
+pub spec fn Gaps.allows(self, notes: [Int]) -> Bool {
+  notes.size == @size and every a in 0..@size {
+    every b in 0..@size {
+      if @bound(a, b) is some(gap) { notes[a] - notes[b] >= gap }
+    }
+  }
+}
+
+pub fn Gaps.new(size: Size) -> Gaps {
+  claim result.size == size
+  claim every notes: [Int] { result.allows(notes) == (notes.size == size) }
+
+  rows = List.filled_by(size, a => List.filled_by(size, b => if a == b { some(0) } else { none }))
+  Gaps { size, rows }
+}
+
+// The least that note a minus note b can be, or none if nothing limits it.
+pub fn Gaps.least(self, a: Int, b: Int) -> Int? {
+  require 0 <= a < @size, 0 <= b < @size
+  claim result == @bound(a, b)
+
+  @rows[a][b]
+}
+
+// The better of a known bound and the one from a path that takes a new step.
+fn better(known: Int?, before: Int?, step: Int, after: Int?) -> Int? {
+  (some(first), some(last)) = (before, after) else return known
+  through = first + step + last
+  max(known else through, through)
+}
+
+// Adds the bound that note `high` minus note `low` is at least `gap`, and all that follows from it.
+pub fn Gaps.add(edit self, high: Int, low: Int, gap: Int) {
+  require 0 <= high < @size, 0 <= low < @size
+  proved require any notes: [Int] { @allows(notes) and notes[high] - notes[low] >= gap }
+  claim @size == old @size
+  claim every notes: [Int] {
+    @allows(notes) == ((old self).allows(notes) and notes[high] - notes[low] >= gap)
+  }
+
+  @rows = List.filled_by(@size, a => List.filled_by(@size, b => {
+    better(@rows[a][b], @rows[a][high], gap, @rows[low][b])
+  }))
+}
+
+test "bounds add up along a path, in whatever order they come" {
+  var gaps = Gaps(4)
+  gaps.add(0, 1, 4)
+  gaps.add(2, 3, 4)
+  expect gaps.least(0, 3) is none
+
+  gaps.add(1, 2, -3)
+  expect gaps.least(0, 3) == 5
+  expect gaps.least(3, 0) is none
+
+  gaps.add(0, 3, 2)  // This is weaker than what's known.
+  expect gaps.least(0, 3) == 5
+}

@@ -1,0 +1,48 @@
+// A slow, plain model for the tests: list every small pile, and keep those that sound the same.
+import ./chart { Chart, Thump }
+import ./ear { Sound, Tolerance }
+
+pub type SharpEar = Int where 0 <= it <= 2
+
+pub fn model_sound(first: Int, second: Int, tolerance: Int) -> Sound {
+  if first - second > tolerance { return :higher }
+  if second - first > tolerance { return :lower }
+  :too_close
+}
+
+// The chart after thumping these pairs of a pile with these notes.
+pub fn chart_after(notes: [Int], tolerance: Tolerance, pairs: [(Int, Int)]) -> Chart {
+  var chart = Chart(notes.size, tolerance)
+  for (first, second) in pairs {
+    chart.record(Thump {
+      first,
+      second,
+      sound: model_sound(notes[first], notes[second], tolerance),
+    })
+  }
+
+  chart
+}
+
+// Every pile that fits the thumps and has its first note at 0, out to a distance at which each
+// melon can be clearly higher than the one before it. Wider gaps wouldn't sound any different.
+pub fn fitting_piles(size: Int, tolerance: Int, thumps: [Thump]) -> List<List<Int>> {
+  reach = (size - 1) * (tolerance + 1)
+  var piles: List<List<Int>> = [[0]]
+  for melon in 1..size {
+    latest = thumps.filter(thump => max(thump.first, thump.second) == melon)
+    var longer = List<List<Int>>()
+    for start in piles {
+      for note in -reach..=reach {
+        notes = start + [note]
+        if latest.all(t => model_sound(notes[t.first], notes[t.second], tolerance) == t.sound) {
+          longer.push(notes)
+        }
+      }
+    }
+
+    piles = longer
+  }
+
+  piles
+}
