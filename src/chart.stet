@@ -1,7 +1,7 @@
 // The recorded thumps, and all that follows from them. A chart never holds the real notes.
 import ./ear { Sound, Tolerance, sound_of }
 import ./gaps { Gaps }
-import ./pile { Melon, all_melons }
+import ./pile { Melon, all_melons, is_middle }
 
 pub data Thump { first: Melon, second: Melon, sound: Sound }
 
@@ -33,6 +33,19 @@ pub spec fn fits(notes: [Int], size: Int, tolerance: Int, thumps: [Thump]) -> Bo
 }
 
 pub spec fn Chart.is_fit_by(self, notes: [Int]) -> Bool { fits(notes, @size, @tolerance, @thumps) }
+
+// Each pair has been thumped, in one order or the other.
+pub spec fn Chart.has_every_pair(self) -> Bool {
+  every a in 0..@size {
+    every b in 0..a {
+      any thump in @thumps { is_pair(thump, a, b) }
+    }
+  }
+}
+
+spec fn is_pair(thump: Thump, a: Int, b: Int) -> Bool {
+  (thump.first == a and thump.second == b) or (thump.first == b and thump.second == a)
+}
 
 pub spec fn is_ranked(first: Int, second: Int, rank: Rank) -> Bool {
   match rank {
@@ -105,4 +118,76 @@ pub fn Chart.known_sound(self, a: Melon, b: Melon) -> Sound? {
   if @leads_by(b, a, @tolerance + 1) { return :lower }
   if @leads_by(a, b, -@tolerance) and @leads_by(b, a, -@tolerance) { return :too_close }
   none
+}
+
+// Whether a's note could be above b's, for all that the thumps say.
+fn Chart.may_be_above(self, a: Melon, b: Melon) -> Bool { not @leads_by(b, a, 0) }
+
+// Whether this melon has the middle note in every pile that fits the thumps.
+pub fn Chart.forces_middle(self, melon: Melon) -> Bool {
+  require 0 <= melon < @size
+  claim if result {
+    every notes: [Int] {
+      if @is_fit_by(notes) { is_middle(notes, melon) }
+    }
+  }
+
+  @melons().count(other => @may_be_above(other, melon)) <= @size / 2
+    and @melons().count(other => @may_be_above(melon, other)) <= @size / 2
+}
+
+// Given notes that fit the thumps, returns others that fit too, and in which this melon isn't the
+// middle. It moves the melon just past all those that it may pass, on a side that has too many.
+pub fn Chart.counterexample(self, notes: [Int], melon: Melon) -> List<Int> {
+  require 0 <= melon < @size
+  proved require @is_fit_by(notes) and not @forces_middle(melon)
+  claim @is_fit_by(result) and not is_middle(result, melon)
+
+  if @melons().count(other => @may_be_above(other, melon)) > @size / 2 {
+    @sunk(notes, melon)
+  } else {
+    @lifted(notes, melon)
+  }
+}
+
+fn Chart.sunk(self, notes: [Int], melon: Melon) -> List<Int> {
+  require 0 <= melon < @size
+  proved require @is_fit_by(notes)
+  claim @is_fit_by(result)
+  claim every other in 0..@size {
+    if @may_be_above(other, melon) { result[other] > result[melon] }
+  }
+
+  var note = notes[melon]
+  for other in 0..@size {
+    invariant note <= notes[melon]
+    invariant every seen in 0..other {
+      if @may_be_above(seen, melon) { notes[seen] > note }
+    }
+
+    if @may_be_above(other, melon) { note = min(note, notes[other] - 1) }
+  }
+
+  @gaps.lowered(notes, melon, note)
+}
+
+fn Chart.lifted(self, notes: [Int], melon: Melon) -> List<Int> {
+  require 0 <= melon < @size
+  proved require @is_fit_by(notes)
+  claim @is_fit_by(result)
+  claim every other in 0..@size {
+    if @may_be_above(melon, other) { result[other] < result[melon] }
+  }
+
+  var note = notes[melon]
+  for other in 0..@size {
+    invariant note >= notes[melon]
+    invariant every seen in 0..other {
+      if @may_be_above(melon, seen) { notes[seen] < note }
+    }
+
+    if @may_be_above(melon, other) { note = max(note, notes[other] + 1) }
+  }
+
+  @gaps.raised(notes, melon, note)
 }

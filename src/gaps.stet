@@ -70,6 +70,38 @@ pub fn Gaps.add(edit self, high: Int, low: Int, gap: Int) {
   }))
 }
 
+// Lowers one note to `note`, and each of the others only as far as the bounds then demand.
+pub fn Gaps.lowered(self, notes: [Int], moved: Int, note: Int) -> List<Int> {
+  require 0 <= moved < @size
+  proved require @allows(notes) and note <= notes[moved]
+  claim @allows(result) and result[moved] == note
+  claim every other in 0..@size {
+    if notes[other] > note and not (@bound(moved, other) is some(gap) and gap >= 0) {
+      result[other] > note
+    }
+  }
+
+  List.filled_by(@size, other => {
+    if @least(moved, other) is some(gap) { min(notes[other], note - gap) } else { notes[other] }
+  })
+}
+
+// Raises one note to `note`, and each of the others only as far as the bounds then demand.
+pub fn Gaps.raised(self, notes: [Int], moved: Int, note: Int) -> List<Int> {
+  require 0 <= moved < @size
+  proved require @allows(notes) and note >= notes[moved]
+  claim @allows(result) and result[moved] == note
+  claim every other in 0..@size {
+    if notes[other] < note and not (@bound(other, moved) is some(gap) and gap >= 0) {
+      result[other] < note
+    }
+  }
+
+  List.filled_by(@size, other => {
+    if @least(other, moved) is some(gap) { max(notes[other], note + gap) } else { notes[other] }
+  })
+}
+
 test "bounds add up along a path, in whatever order they come" {
   var gaps = Gaps(4)
   gaps.add(0, 1, 4)

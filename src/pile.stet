@@ -37,6 +37,41 @@ pub spec fn is_distinguishable(notes: [Int], tolerance: Int, melon: Int) -> Bool
   }
 }
 
+// A pile has just one right answer.
+pub proof fn has_one_middle(pile: Pile, melon: Int) {
+  require is_middle(pile.notes, melon)
+  claim melon == pile.middle
+
+  notes = pile.notes
+  melons = range_list(0, notes.size)
+  low = min(notes[melon], notes[pile.middle])
+  high = max(notes[melon], notes[pile.middle])
+  prove if low < high {
+    melons.count(other => notes[other] > low) + melons.count(other => notes[other] < high)
+      >= notes.size
+  }
+
+  prove notes[melon] == notes[pile.middle]
+}
+
+// Any notes that sound like a pile's, pair for pair, have the same middle melon.
+pub proof fn sounding_the_same_keeps_the_middle(pile: Pile, notes: [Int]) {
+  require notes.size == pile.notes.size
+  require every a in 0..notes.size {
+    every b in 0..notes.size {
+      sound_of(notes[a], notes[b], pile.tolerance)
+        == sound_of(pile.notes[a], pile.notes[b], pile.tolerance)
+    }
+  }
+
+  claim is_middle(notes, pile.middle)
+
+  prove every other in 0..notes.size {
+    (notes[other] > notes[pile.middle]) == (pile.notes[other] > pile.notes[pile.middle])
+      and (notes[other] < notes[pile.middle]) == (pile.notes[other] < pile.notes[pile.middle])
+  }
+}
+
 pub fn all_melons(size: Size) -> List<Melon> {
   claim result == range_list(0, size)
 

@@ -1,0 +1,73 @@
+// One game: a hidden pile, the player's thumps, and the grade of the final pick.
+import ./chart { Chart, Thump }
+import ./ear { Sound, hear, sound_of }
+import ./pile { Melon, Pile, has_one_middle, is_middle, sounding_the_same_keeps_the_middle }
+
+// The pile is private, and only comes out of a call that ends the game.
+pub type Game { pile: Pile, pub readonly chart: Chart }
+  claim @chart.tolerance == @pile.tolerance and @chart.is_fit_by(@pile.notes)
+  claim every method { identical(@pile, old @pile) }
+
+// A lucky pick comes with notes that would have sounded the same, and made it wrong.
+pub type Grade = proved | lucky(counterexample: List<Int>) | wrong
+
+pub type Ending {
+  pub readonly pile: Pile,
+  pub readonly chart: Chart,
+  pub readonly pick: Melon,
+  pub readonly grade: Grade,
+}
+  claim (@grade is :proved) == is_forced(@chart, @pick)
+  claim (@grade is :wrong) == not is_middle(@pile.notes, @pick)
+  claim if @grade is :lucky(notes) { @chart.is_fit_by(notes) and not is_middle(notes, @pick) }
+
+spec fn is_forced(chart: Chart, pick: Int) -> Bool {
+  every notes: [Int] {
+    if chart.is_fit_by(notes) { is_middle(notes, pick) }
+  }
+}
+
+pub fn Game.new(take pile: Pile) -> Game {
+  claim identical(result.pile, old pile) and result.chart.thumps.is_empty()
+
+  Game { chart: Chart(pile.notes.size, pile.tolerance), pile }
+}
+
+pub fn Game.thump(edit self, first: Melon, second: Melon) -> Sound {
+  require 0 <= first < @chart.size, 0 <= second < @chart.size
+  claim result == sound_of(@pile.notes[first], @pile.notes[second], @pile.tolerance)
+  claim @chart.thumps == old @chart.thumps + [Thump { first, second, sound: result }]
+
+  sound = hear(@pile.notes[first], @pile.notes[second], @pile.tolerance)
+  @chart.record(Thump { first, second, sound })
+  sound
+}
+
+pub fn Game.pick(take self, pick: Melon) -> Ending {
+  require 0 <= pick < @chart.size
+  claim result.pick == pick and identical(result.pile, old @pile)
+  claim identical(result.chart, old @chart)
+
+  grade: Grade = if @chart.forces_middle(pick) {
+    :proved
+  } else if pick == @pile.middle {
+    :lucky(@chart.counterexample(@pile.notes, pick))
+  } else {
+    :wrong
+  }
+
+  prove if is_middle(@pile.notes, pick) { pick == @pile.middle } by { has_one_middle(@pile, pick) }
+  Ending { pile: @pile, chart: @chart, pick, grade }
+}
+
+// No game is unwinnable: once every pair has been thumped, the middle melon is forced.
+pub proof fn thumping_every_pair_earns_a_proof(game: Game) {
+  require game.chart.has_every_pair()
+  claim is_forced(game.chart, game.pile.middle)
+
+  prove every notes: [Int] {
+    if game.chart.is_fit_by(notes) { is_middle(notes, game.pile.middle) }
+  } by {
+    sounding_the_same_keeps_the_middle(game.pile, notes)
+  }
+}

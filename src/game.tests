@@ -1,0 +1,57 @@
+import ./ear { Tolerance }
+import ./model { SharpEar, fitting_piles, model_sound }
+import ./pile { PileSize, deal }
+
+fn game_after(notes: [Int], tolerance: Tolerance, pairs: [(Melon, Melon)]) -> Game {
+  var game = Game(Pile.of(notes, tolerance) else panic("the test's pile isn't fair"))
+  for (first, second) in pairs { _ = game.thump(first, second) }
+  game
+}
+
+test "the right pick is lucky until the last thump that it needs" {
+  expect game_after([6, 4, 2], 3, []).pick(1).grade == :lucky([6, 1, 2])
+  expect game_after([6, 4, 2], 3, [(0, 1), (0, 2)]).pick(1).grade == :lucky([6, 7, 2])
+  expect game_after([6, 4, 2], 3, [(0, 1), (0, 2), (1, 2)]).pick(1).grade == :proved
+}
+
+test "another melon is wrong, with or without thumps" {
+  expect game_after([6, 4, 2], 3, []).pick(each(0, 2)).grade == :wrong
+  expect game_after([6, 4, 2], 3, [(0, 1), (0, 2), (1, 2)]).pick(each(0, 2)).grade == :wrong
+}
+
+test "a proof doesn't need the others to be ranked among themselves" {
+  game = game_after([0, 0, 10, 20, 21], 3, [(2, 0), (2, 1), (2, 3), (2, 4)])
+  expect game.pick(2).grade == :proved
+}
+
+type OneOfFive = Int where 0 <= it <= 4
+
+test "a grade agrees with a list of all the piles that fit" (
+  tolerance: SharpEar,
+  seed: u64,
+  skipped: List<(OneOfFive, OneOfFive)>,
+) {
+  pile = deal(5, tolerance, seed)
+  var game = Game(pile)
+  for first in 0..5 {
+    for second in 0..first {
+      if not skipped.any(((a, b)) => a == first and b == second) { _ = game.thump(first, second) }
+    }
+  }
+
+  piles = fitting_piles(5, tolerance, game.chart.thumps)
+  for pick in 0..5 {
+    is_right = pile.notes[pick] == pile.notes.sorted()[2]
+    is_forced = piles.all(notes => notes[pick] == notes.sorted()[2])
+    match game.pick(pick).grade {
+      :proved => expect is_forced
+      :wrong => expect not is_right
+      :lucky(notes) => {
+        expect is_right and not is_forced and notes[pick] != notes.sorted()[2]
+        for thump in game.chart.thumps {
+          expect model_sound(notes[thump.first], notes[thump.second], tolerance) == thump.sound
+        }
+      }
+    }
+  }
+}
