@@ -66,6 +66,12 @@ pub fn Chart.new(size: Size, tolerance: Tolerance) -> Chart {
 
 pub fn Chart.melons(self) -> List<Melon> { all_melons(@size) }
 
+pub fn Chart.has_thumped(self, a: Melon, b: Melon) -> Bool {
+  @thumps.any(
+    thump => (thump.first, thump.second) == (a, b) or (thump.first, thump.second) == (b, a)
+  )
+}
+
 pub fn Chart.record(edit self, thump: Thump) {
   require 0 <= thump.first < @size, 0 <= thump.second < @size
   proved require any notes: [Int] { @is_fit_by(notes) and would_hear(notes, @tolerance, thump) }

@@ -33,13 +33,19 @@ pub fn Game.new(take pile: Pile) -> Game {
   Game { chart: Chart(pile.notes.size, pile.tolerance), pile }
 }
 
+// A pair is recorded once, so hearing it again costs nothing.
 pub fn Game.thump(edit self, first: Melon, second: Melon) -> Sound {
   require 0 <= first < @chart.size, 0 <= second < @chart.size
   claim result == sound_of(@pile.notes[first], @pile.notes[second], @pile.tolerance)
-  claim @chart.thumps == old @chart.thumps + [Thump { first, second, sound: result }]
+  claim @chart.thumps
+    == if (old @chart).has_thumped(first, second) {
+      old @chart.thumps
+    } else {
+      old @chart.thumps + [Thump { first, second, sound: result }]
+    }
 
   sound = hear(@pile.notes[first], @pile.notes[second], @pile.tolerance)
-  @chart.record(Thump { first, second, sound })
+  if not @chart.has_thumped(first, second) { @chart.record(Thump { first, second, sound }) }
   sound
 }
 

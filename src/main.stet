@@ -1,6 +1,12 @@
 import cli
+import io
+import system
+import ./chart { Thump }
+import ./command
+import ./game { Game }
+import ./talk
 import ./ear { Tolerance }
-import ./pile { PileSize, deal }
+import ./pile { Melon, PileSize, deal }
 
 // Thump for the Middle Melon: find the melon with the middle note, by ear.
 data Options {
@@ -11,10 +17,47 @@ data Options {
 
 Options is cli.Cli
 
+// Prints a reply, and a blank line to set it off from what the player types next.
+fn say(text: Str) { Console.print("{text}\n") }
+
+fn thump(edit game: Game, first: Melon, second: Melon) -> Text {
+  is_repeat = game.chart.has_thumped(first, second)
+  heard = talk.heard(Thump { first, second, sound: game.thump(first, second) })
+  if is_repeat { return "{heard} You'd heard that, so it's free." }
+  "Thump {game.chart.thumps.size}: {heard}"
+}
+
+// Answers the player's lines until they pick a melon. Returns none if they leave without one.
+fn play(edit game: Game) -> Melon? {
+  while io.read_stdin_line(system.no_limit) is some(line) {
+    typed = command.parse(line, game.chart.size) catch e {
+      say(talk.mistake(e, game.chart.size))
+      continue
+    }
+
+    match typed {
+      :thump(first, second) => say(thump(edit game, first, second))
+      :help => say(talk.help)
+      :pick(melon) => return melon
+      :quit => break
+    }
+  }
+
+  none
+}
+
 fn main() -> u8 {
   options = cli.read<Options>("thump") catch e { return cli.report(e) }
   seed = options.seed else u64(Random.below(1_000_000))
-  dealt = deal(options.melons, options.tolerance, seed)
-  Console.print("Pile {seed} has {dealt.notes.size} melons.")
+  var game = Game(deal(options.melons, options.tolerance, seed))
+  say(talk.welcome(game.chart))
+
+  pick = play(edit game) catch e { return io.report(1, "thump: {e}") }
+  say(
+    if pick is some(melon) { talk.verdict(game.pick(melon)) } else { "You leave without a melon." }
+  )
+  Console.print(
+    "This pile again: --melons {options.melons} --tolerance {options.tolerance} --seed {seed}"
+  )
   0
 }

@@ -3,9 +3,85 @@ import server/scenarios { run_command }
 
 fn with_game(scene: fn()) { scenarios.run(main, autostart: false, scene) }
 
-test "the options choose the pile" with scenarios {
+// Plays the pile whose notes are A 112, B 115 and C 110, and returns what's printed after the
+// welcome.
+fn play_three(input: Str) -> Text {
+  run = run_command("--melons 3 --seed 1", input: input)
+  expect run.exit_code == 0 and run.stderr == ""
+  (_, some(replies)) = run.stdout.cut_text("{talk.help}\n\n") else panic("there was no welcome")
+  replies.trim_suffix("\n\nThis pile again: --melons 3 --tolerance 3 --seed 1\n")
+}
+
+test "a proved pick" with scenarios {
   with_game(() => {
-    expect run_command("--melons 9 --seed 4").stdout.contains("Pile 4 has 9 melons")
+    expect play_three("a b\nca\nthump B C\npick a\n") == """
+      Thump 1: Tunk, tunk. A and B are too close to call.
+
+      Thump 2: Tunk, tunk. C and A are too close to call.
+
+      Thump 3: Tink, tonk. B is higher than C.
+
+      PROVED in 3 thumps. The middle melon had to be A.
+      From low to high, the notes were:
+        C 110  [A 112]  B 115
+      """
+  })
+}
+
+test "a lucky pick is shown notes that would have made it wrong" with scenarios {
+  with_game(() => {
+    expect play_three("c b\r\npick a") == """
+      Thump 1: Tonk, tink. C is lower than B.
+
+      LUCKY after 1 thump. A is the middle melon, but you hadn't proved it.
+      From low to high, the notes were:
+        C 110  [A 112]  B 115
+      For all you heard, they could have been:
+        [A 109]  C 110  B 115
+      """
+  })
+}
+
+test "a wrong pick is final" with scenarios {
+  with_game(() => {
+    expect play_three("pick b\npick a\n") == """
+      WRONG after 0 thumps. The middle melon was A, not B.
+      From low to high, the notes were:
+        C 110  A 112  [B 115]
+      """
+  })
+}
+
+test "mistakes and repeats cost nothing" with scenarios {
+  with_game(() => {
+    expect play_three("a a\npick d\nmelon\nab\nba\nac\n") == """
+      That takes two different melons.
+
+      There's no melon D. They go from A to C.
+
+      Type two letters to thump, as in A B, or help for the other commands.
+
+      Thump 1: Tunk, tunk. A and B are too close to call.
+
+      Tunk, tunk. B and A are too close to call. You'd heard that, so it's free.
+
+      Thump 2: Tunk, tunk. A and C are too close to call.
+
+      You leave without a melon.
+      """
+  })
+}
+
+test "leaving keeps the notes hidden" with scenarios {
+  input = each("", "quit\npick a\n")
+  with_game(() => { expect play_three(input) == "You leave without a melon." })
+}
+
+test "the last line's options deal the same pile again" with scenarios {
+  with_game(() => {
+    first = run_command("--melons 9 --tolerance 5", input: "pick a\n")
+    (_, some(options)) = first.stdout.cut_text("This pile again: ") else panic("no options")
+    expect run_command(options.trim(), input: "pick a\n") == first
   })
 }
 
