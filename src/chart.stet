@@ -21,6 +21,9 @@ pub type Chart {
 // can show that a note is no lower than another while leaving room for a tie.
 pub type Rank = above | below | level | at_least | at_most | unknown
 
+// Whether a melon is the middle one, as far as the thumps say.
+pub type Standing = middle | possible | too_low | too_high
+
 pub spec fn would_hear(notes: [Int], tolerance: Int, thump: Thump) -> Bool {
   0 <= thump.first < notes.size
     and 0 <= thump.second < notes.size
@@ -66,10 +69,12 @@ pub fn Chart.new(size: Size, tolerance: Tolerance) -> Chart {
 
 pub fn Chart.melons(self) -> List<Melon> { all_melons(@size) }
 
+pub fn Thump.is_of(self, a: Melon, b: Melon) -> Bool {
+  (@first, @second) == (a, b) or (@first, @second) == (b, a)
+}
+
 pub fn Chart.has_thumped(self, a: Melon, b: Melon) -> Bool {
-  @thumps.any(
-    thump => (thump.first, thump.second) == (a, b) or (thump.first, thump.second) == (b, a)
-  )
+  @thumps.any(thump => thump.is_of(a, b))
 }
 
 pub fn Chart.record(edit self, thump: Thump) {
@@ -140,6 +145,36 @@ pub fn Chart.forces_middle(self, melon: Melon) -> Bool {
 
   @melons().count(other => @may_be_above(other, melon)) <= @size / 2
     and @melons().count(other => @may_be_above(melon, other)) <= @size / 2
+}
+
+// How many melons are known to be higher than this one.
+pub fn Chart.count_above(self, melon: Melon) -> Int {
+  @melons().count(other => @leads_by(other, melon, 1))
+}
+
+// How many melons are known to be lower than this one.
+pub fn Chart.count_below(self, melon: Melon) -> Int {
+  @melons().count(other => @leads_by(melon, other, 1))
+}
+
+pub fn Chart.standing(self, melon: Melon) -> Standing {
+  require 0 <= melon < @size
+  claim if result is :middle {
+    every notes: [Int] {
+      if @is_fit_by(notes) { is_middle(notes, melon) }
+    }
+  }
+
+  // The middle melon is never crossed off.
+  claim if result is :too_low | :too_high {
+    every notes: [Int] {
+      if @is_fit_by(notes) { not is_middle(notes, melon) }
+    }
+  }
+
+  if @count_above(melon) > @size / 2 { return :too_low }
+  if @count_below(melon) > @size / 2 { return :too_high }
+  if @forces_middle(melon) { :middle } else { :possible }
 }
 
 // Given notes that fit the thumps, returns others that fit too, and in which this melon isn't the

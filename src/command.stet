@@ -1,7 +1,7 @@
 // The lines that a player can type.
 import ./pile { Melon }
 
-pub type Command = thump(Melon, Melon) | pick(Melon) | help | quit
+pub type Command = thump(Melon, Melon) | pick(Melon) | chart | help | quit
 
 pub type Mistake = not_understood | no_such_melon(Melon) | same_melon
 
@@ -38,6 +38,7 @@ pub fn parse(line: [u8], size: Int) -> Command {
   text = (line.utf8() else fail Mistake.not_understood).lower_ascii()
   words = text.words().list()
   match words {
+    [] | ["chart"] => :chart
     ["help" | "?"] => :help
     ["quit"] => :quit
     ["pick", word] => :pick(parse_melon(word, size))
@@ -58,6 +59,7 @@ test "a line that isn't a command is refused, and so a pick is never guessed at"
   expect parse(line, 3) fails :not_understood
 }
 
+expect parse(" ", 3) == :chart
 expect parse("PICK c", 3) == :pick(2)
 expect parse("pick d", 3) fails :no_such_melon(3)
 expect parse("a z", 25) fails :no_such_melon(25)

@@ -26,7 +26,7 @@ test "a proof doesn't need the others to be ranked among themselves" {
 
 type OneOfFive = Int where 0 <= it <= 4
 
-test "a grade agrees with a list of all the piles that fit" (
+test "grades and standings agree with a list of all the piles that fit" (
   tolerance: SharpEar,
   seed: u64,
   skipped: List<(OneOfFive, OneOfFive)>,
@@ -43,6 +43,14 @@ test "a grade agrees with a list of all the piles that fit" (
   for pick in 0..5 {
     is_right = pile.notes[pick] == pile.notes.sorted()[2]
     is_forced = piles.all(notes => notes[pick] == notes.sorted()[2])
+    is_possible = piles.any(notes => notes[pick] == notes.sorted()[2])
+    match game.chart.standing(pick) {
+      :middle => expect is_forced
+      :possible => expect is_possible and not is_forced
+      :too_low => expect piles.all(notes => notes[pick] < notes.sorted()[2])
+      :too_high => expect piles.all(notes => notes[pick] > notes.sorted()[2])
+    }
+
     match game.pick(pick).grade {
       :proved => expect is_forced
       :wrong => expect not is_right

@@ -4,6 +4,7 @@ import system
 import ./chart { Thump }
 import ./command
 import ./game { Game }
+import ./grid
 import ./talk
 import ./ear { Tolerance }
 import ./pile { Melon, PileSize, deal }
@@ -21,10 +22,10 @@ Options is cli.Cli
 fn say(text: Str) { Console.print("{text}\n") }
 
 fn thump(edit game: Game, first: Melon, second: Melon) -> Text {
-  is_repeat = game.chart.has_thumped(first, second)
-  heard = talk.heard(Thump { first, second, sound: game.thump(first, second) })
-  if is_repeat { return "{heard} You'd heard that, so it's free." }
-  "Thump {game.chart.thumps.size}: {heard}"
+  before = game.chart
+  made = Thump { first, second, sound: game.thump(first, second) }
+  if before.has_thumped(first, second) { return talk.heard_again(made) }
+  talk.news(before, game.chart, made)
 }
 
 // Answers the player's lines until they pick a melon. Returns none if they leave without one.
@@ -37,6 +38,7 @@ fn play(edit game: Game) -> Melon? {
 
     match typed {
       :thump(first, second) => say(thump(edit game, first, second))
+      :chart => say(grid.draw(game.chart))
       :help => say(talk.help)
       :pick(melon) => return melon
       :quit => break

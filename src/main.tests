@@ -20,6 +20,9 @@ test "a proved pick" with scenarios {
       Thump 2: Tunk, tunk. C and A are too close to call.
 
       Thump 3: Tink, tonk. B is higher than C.
+        So A is higher than C.
+        So B is higher than A.
+        That settles it: A must have the middle note.
 
       PROVED in 3 thumps. The middle melon had to be A.
       From low to high, the notes were:
@@ -69,6 +72,13 @@ test "mistakes and repeats cost nothing" with scenarios {
 
       You leave without a melon.
       """
+  })
+}
+
+test "an empty line shows the chart" with scenarios {
+  with_game(() => {
+    expect play_three("bc\n\n") == play_three("bc\nchart\n")
+    expect play_three("bc\n\n").contains("  B  .  \\  >>      1       0\n")
   })
 }
 

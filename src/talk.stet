@@ -1,11 +1,12 @@
 // What the program says to the player.
-import ./chart { Chart, Thump }
+import ./chart { Chart, Rank, Thump }
 import ./command { Mistake, name }
 import ./game { Ending }
 import ./pile { Melon, all_melons }
 
 pub const help = """
     A B       thump two melons (AB will do)
+    chart     show all that follows from your thumps (or just press Enter)
     pick A    choose the middle melon, and end the game
     help      show these commands
     quit      leave without a melon
@@ -38,13 +39,73 @@ pub fn mistake(mistake: Mistake, size: Int) -> Text {
   }
 }
 
-pub fn heard(thump: Thump) -> Text {
+fn heard(thump: Thump) -> Text {
   (first, second) = (name(thump.first), name(thump.second))
   match thump.sound {
     :higher => "Tink, tonk. {first} is higher than {second}."
     :lower => "Tonk, tink. {first} is lower than {second}."
     :too_close => "Tunk, tunk. {first} and {second} are too close to call."
   }
+}
+
+pub fn heard_again(thump: Thump) -> Text { "{heard(thump)} You'd heard that, so it's free." }
+
+// Words such as "A, B and C".
+fn list_names(melons: [Melon]) -> Text {
+  [.., last] = melons else panic("there's no melon to name")
+  if melons.size == 1 { return name(last) }
+  "{melons[..melons.size - 1].map(melon => name(melon)).join(", ")} and {name(last)}"
+}
+
+pub table rank_words(rank: Rank) -> Str {
+  :above    => "is higher than"
+  :below    => "is lower than"
+  :level    => "has the same note as"
+  :at_least => "is at least as high as"
+  :at_most  => "is no higher than"
+  :unknown  => "isn't ranked against"
+}
+
+// The rankings that a thump added to the chart, apart from one that the player just heard.
+fn deductions(before: Chart, after: Chart, thump: Thump) -> List<Text> {
+  var lines = List<Text>()
+  for a in after.melons() {
+    for rank in [Rank.above, :at_least, :level] {
+      others = after.melons().filter(b => {
+        was_heard = thump.sound is not :too_close and thump.is_of(a, b)
+        is_mirror_image = rank is :level and b < a
+        after.rank(a, b) == rank
+          and before.rank(a, b) != rank
+          and not was_heard
+          and not is_mirror_image
+      })
+
+      if not others.is_empty() {
+        lines.push("So {name(a)} {rank_words(rank)} {list_names(others)}.")
+      }
+    }
+  }
+
+  lines
+}
+
+fn race(chart: Chart) -> Text {
+  if chart.melons().first_where(melon => chart.standing(melon) is :middle) is some(melon) {
+    return "That settles it: {name(melon)} must have the middle note."
+  }
+
+  "Still in the running: {list_names(chart.melons().filter(melon => chart.standing(melon) is :possible))}."
+}
+
+// What was heard at a new thump, and how that changed the chart.
+pub fn news(before: Chart, after: Chart, thump: Thump) -> Text {
+  var lines = deductions(before, after, thump)
+  if before.known_sound(thump.first, thump.second) is not none {
+    lines.push("The chart could have told you that.")
+  }
+
+  if race(after) != race(before) { lines.push(race(after)) }
+  "Thump {after.thumps.size}: {heard(thump)}" + lines.map(line => "\n  {line}").join("")
 }
 
 // Lists the melons from low to high, with the pick in brackets.
