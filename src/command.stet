@@ -1,7 +1,7 @@
 // The lines that a player can type.
-import ./pile { Melon }
+import ./pile { Melon, Pair }
 
-pub type Command = thump(Melon, Melon) | pick(Melon) | chart | help | quit
+pub type Command = thump(Pair) | why(Pair) | pick(Melon) | chart | help | quit
 
 pub type Mistake = not_understood | no_such_melon(Melon) | same_melon
 
@@ -17,7 +17,7 @@ fn parse_melon(word: Str, size: Int) -> Melon {
 }
 
 // Reads "a b" or "ab".
-fn parse_pair(words: [Str], size: Int) -> (Melon, Melon) {
+fn parse_pair(words: [Str], size: Int) -> Pair {
   (first, second) = match words {
     [a, b] => (parse_melon(a, size), parse_melon(b, size))
     [both] if both.size == 2 and both.is_ascii() => {
@@ -32,7 +32,10 @@ fn parse_pair(words: [Str], size: Int) -> (Melon, Melon) {
 
 // Reads a line for a pile of this size. Case and extra spaces don't matter.
 pub fn parse(line: [u8], size: Int) -> Command {
-  claim if succeeds and result is :thump(a, b) { 0 <= a < size and 0 <= b < size and a != b }
+  claim if succeeds and result is :thump((a, b)) | :why((a, b)) {
+    0 <= a < size and 0 <= b < size and a != b
+  }
+
   claim if succeeds and result is :pick(melon) { 0 <= melon < size }
 
   text = (line.utf8() else fail Mistake.not_understood).lower_ascii()
@@ -42,16 +45,14 @@ pub fn parse(line: [u8], size: Int) -> Command {
     ["help" | "?"] => :help
     ["quit"] => :quit
     ["pick", word] => :pick(parse_melon(word, size))
-    else => {
-      (first, second) =
-        parse_pair(if words is ["thump", ..] { words[1..] } else { words[..] }, size)
-      :thump(first, second)
-    }
+    ["why", ..] => :why(parse_pair(words[1..], size))
+    ["thump", ..] => :thump(parse_pair(words[1..], size))
+    else => :thump(parse_pair(words, size))
   }
 }
 
 test "a thump can be typed in several ways" {
-  expect parse(each("a c", "AC", "thump a c", " Thump \t aC "), 3) == :thump(0, 2)
+  expect parse(each("a c", "AC", "thump a c", " Thump \t aC "), 3) == :thump((0, 2))
 }
 
 test "a line that isn't a command is refused, and so a pick is never guessed at" {
@@ -60,6 +61,7 @@ test "a line that isn't a command is refused, and so a pick is never guessed at"
 }
 
 expect parse(" ", 3) == :chart
+expect parse("why c a", 3) == :why((2, 0))
 expect parse("PICK c", 3) == :pick(2)
 expect parse("pick d", 3) fails :no_such_melon(3)
 expect parse("a z", 25) fails :no_such_melon(25)

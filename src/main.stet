@@ -6,6 +6,7 @@ import ./command
 import ./game { Game }
 import ./grid
 import ./talk
+import ./why
 import ./ear { Tolerance }
 import ./pile { Melon, PileSize, deal }
 
@@ -37,7 +38,8 @@ fn play(edit game: Game) -> Melon? {
     }
 
     match typed {
-      :thump(first, second) => say(thump(edit game, first, second))
+      :thump((first, second)) => say(thump(edit game, first, second))
+      :why((first, second)) => say(why.explain(game.chart, first, second))
       :chart => say(grid.draw(game.chart))
       :help => say(talk.help)
       :pick(melon) => return melon

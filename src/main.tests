@@ -82,6 +82,12 @@ test "an empty line shows the chart" with scenarios {
   })
 }
 
+test "why explains a ranking" with scenarios {
+  with_game(() => {
+    expect play_three("bc\nab\nwhy ac\n").contains("So A is at least 1 above C.")
+  })
+}
+
 test "leaving keeps the notes hidden" with scenarios {
   input = each("", "quit\npick a\n")
   with_game(() => { expect play_three(input) == "You leave without a melon." })

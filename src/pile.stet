@@ -4,6 +4,7 @@ import ./ear { Tolerance, hear, sound_of }
 
 // A melon's position in the pile.
 pub type Melon = Int
+pub type Pair = (Melon, Melon)
 
 // Only an odd pile has a middle, and each melon needs a letter for its name.
 pub type PileSize = Int where 3 <= it <= 25 and it % 2 == 1, "must be an odd number from 3 to 25"

@@ -7,6 +7,7 @@ import ./pile { Melon, all_melons }
 pub const help = """
     A B       thump two melons (AB will do)
     chart     show all that follows from your thumps (or just press Enter)
+    why A B   show the thumps that rank two melons
     pick A    choose the middle melon, and end the game
     help      show these commands
     quit      leave without a melon

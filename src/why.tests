@@ -1,0 +1,56 @@
+import ./model { SharpEar, chart_after }
+
+test "two melons that sound alike are explained through the third" {
+  expect explain(chart_after([6, 4, 2], 3, [(0, 1), (2, 0), (1, 2)]), 1, 0) == """
+    B is lower than A.
+      By thump 2, A is at least 4 above C.
+      By thump 3, C is at most 3 below B.
+      So A is at least 1 above B.
+    """
+}
+
+test "a direct thump is preferred to a longer chain" {
+  expect explain(chart_after([20, 10, 0], 3, [(0, 1), (1, 2), (0, 2)]), 0, 2)
+    == "A is higher than C.\n  By thump 3, A is at least 4 above C."
+}
+
+test "a pair that isn't ranked gets advice" {
+  chart = chart_after([6, 4, 2], 3, [(0, 1)])
+  expect explain(chart, 0, 1).ends_with("look for a melon that differs from just one.")
+  expect explain(chart, 0, 2) == "A isn't ranked against C. You haven't thumped that pair."
+}
+
+test "a chain can run through the whole of the largest pile" {
+  chart = chart_after(List.filled_by(25, i => i), 0, List.filled_by(24, i => (i, i + 1)))
+  expect explain(chart, 24, 0).ends_with("So Y is at least 24 above A.")
+}
+
+type SmallNote = Int where 0 <= it <= 8
+type OneOfSix = Int where 0 <= it <= 5
+
+test "the chart ranks a pair just when a true, unbroken chain does" (
+  notes: [SmallNote; 6],
+  tolerance: SharpEar,
+  pairs: List<(OneOfSix, OneOfSix)>,
+) {
+  chart =
+    chart_after(notes.map(note => Int(note)), tolerance, pairs.map(((a, b)) => (Int(a), Int(b))))
+  for a in 0..6 {
+    for b in 0..6 {
+      if a == b { continue }
+      _ = explain(chart, a, b)
+      chain = shortest_chain(chart, a, b, 1)
+      expect (chain is not none) == (chart.rank(a, b) is :above)
+
+      found = chain else continue
+      var at = a
+      for link in found {
+        expect link.from == at and notes[link.from] - notes[link.to] >= link.gap
+        expect chart.thumps[link.thump_number - 1].is_of(link.from, link.to)
+        at = link.to
+      }
+
+      expect at == b
+    }
+  }
+}
