@@ -1,7 +1,7 @@
 // The lines that a player can type.
 import ./pile { Melon, Pair }
 
-pub type Command = thump(Pair) | why(Pair) | pick(Melon) | chart | help | quit
+pub type Command = thump(Pair) | why(Pair) | pick(Melon) | chart | hint | help | quit
 
 pub type Mistake = not_understood | no_such_melon(Melon) | same_melon
 
@@ -43,6 +43,7 @@ pub fn parse(line: [u8], size: Int) -> Command {
   match words {
     [] | ["chart"] => :chart
     ["help" | "?"] => :help
+    ["hint"] => :hint
     ["quit"] => :quit
     ["pick", word] => :pick(parse_melon(word, size))
     ["why", ..] => :why(parse_pair(words[1..], size))

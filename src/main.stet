@@ -5,6 +5,7 @@ import ./chart { Thump }
 import ./command
 import ./game { Game }
 import ./grid
+import ./stallholder
 import ./talk
 import ./why
 import ./ear { Tolerance }
@@ -41,6 +42,7 @@ fn play(edit game: Game) -> Melon? {
       :thump((first, second)) => say(thump(edit game, first, second))
       :why((first, second)) => say(why.explain(game.chart, first, second))
       :chart => say(grid.draw(game.chart))
+      :hint => say(talk.hint(stallholder.advise(game.chart)))
       :help => say(talk.help)
       :pick(melon) => return melon
       :quit => break
@@ -57,9 +59,14 @@ fn main() -> u8 {
   say(talk.welcome(game.chart))
 
   pick = play(edit game) catch e { return io.report(1, "thump: {e}") }
-  say(
-    if pick is some(melon) { talk.verdict(game.pick(melon)) } else { "You leave without a melon." }
-  )
+  if pick is some(melon) {
+    ending = game.pick(melon)
+    say(talk.verdict(ending))
+    say(talk.contest(ending, stallholder.thumps_needed(ending.pile)))
+  } else {
+    say("You leave without a melon.")
+  }
+
   Console.print(
     "This pile again: --melons {options.melons} --tolerance {options.tolerance} --seed {seed}"
   )

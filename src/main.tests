@@ -27,6 +27,8 @@ test "a proved pick" with scenarios {
       PROVED in 3 thumps. The middle melon had to be A.
       From low to high, the notes were:
         C 110  [A 112]  B 115
+
+      The stallholder proves this pile in 3 thumps. It's a draw, and she tips her hat.
       """
   })
 }
@@ -41,6 +43,8 @@ test "a lucky pick is shown notes that would have made it wrong" with scenarios 
         C 110  [A 112]  B 115
       For all you heard, they could have been:
         [A 109]  C 110  B 115
+
+      The stallholder proves this pile in 3 thumps. She never guesses.
       """
   })
 }
@@ -51,6 +55,8 @@ test "a wrong pick is final" with scenarios {
       WRONG after 0 thumps. The middle melon was A, not B.
       From low to high, the notes were:
         C 110  A 112  [B 115]
+
+      The stallholder proves this pile in 3 thumps. She never guesses.
       """
   })
 }
@@ -85,6 +91,13 @@ test "an empty line shows the chart" with scenarios {
 test "why explains a ranking" with scenarios {
   with_game(() => {
     expect play_three("bc\nab\nwhy ac\n").contains("So A is at least 1 above C.")
+  })
+}
+
+test "a hint names a pair, or the melon once it's forced" with scenarios {
+  with_game(() => {
+    expect play_three("ab\nhint\n").contains(`"I'd try A and C," says the stallholder.`)
+    expect play_three("ab\nac\nbc\nhint\n").contains("Pick A,")
   })
 }
 

@@ -3,11 +3,13 @@ import ./chart { Chart, Rank, Thump }
 import ./command { Mistake, name }
 import ./game { Ending }
 import ./pile { Melon, all_melons }
+import ./stallholder { Advice }
 
 pub const help = """
     A B       thump two melons (AB will do)
     chart     show all that follows from your thumps (or just press Enter)
     why A B   show the thumps that rank two melons
+    hint      ask the stallholder what she'd do next
     pick A    choose the middle melon, and end the game
     help      show these commands
     quit      leave without a melon
@@ -26,7 +28,7 @@ pub fn welcome(chart: Chart) -> Text {
     There are {chart.size} melons, A to {name(chart.size - 1)}. The best is the one with the middle note.
     Notes are whole numbers, and {ear}.
     Two melons that sound alike can be ranked by a third that differs from just one.
-    Anyone can guess. Can you prove your pick?
+    Anyone can guess. Can you prove your pick, in fewer thumps than the stallholder?
 
     {help}
     """
@@ -109,6 +111,13 @@ pub fn news(before: Chart, after: Chart, thump: Thump) -> Text {
   "Thump {after.thumps.size}: {heard(thump)}" + lines.map(line => "\n  {line}").join("")
 }
 
+pub fn hint(advice: Advice) -> Text {
+  match advice {
+    :thump((first, second)) => "\"I'd try {name(first)} and {name(second)},\" says the stallholder."
+    :pick(melon) => "\"You've heard enough. Pick {name(melon)},\" says the stallholder."
+  }
+}
+
 // Lists the melons from low to high, with the pick in brackets.
 fn lineup(notes: [Int], pick: Melon) -> Text {
   melons = all_melons(notes.size).sorted_by(melon => notes[melon])
@@ -135,4 +144,20 @@ pub fn verdict(ending: Ending) -> Text {
       {lineup(counterexample, ending.pick)}
       """
   }
+}
+
+// How the player did against the stallholder. Only a proof can match or beat her.
+pub fn contest(ending: Ending, her_thumps: Int) -> Text {
+  lead = her_thumps - ending.chart.thumps.size
+  remark = if ending.grade is not :proved {
+    "She never guesses."
+  } else if lead > 0 {
+    "You beat her by {lead}, and the melon is on the house!"
+  } else if lead == 0 {
+    "It's a draw, and she tips her hat."
+  } else {
+    "She wins by {-lead}, but it's a fine melon."
+  }
+
+  "The stallholder proves this pile in {her_thumps} thumps. {remark}"
 }

@@ -1,5 +1,7 @@
 import ./ear { Tolerance }
+import ./game { Game }
 import ./model { chart_after }
+import ./pile { Pile }
 
 // The news of the last of these thumps.
 fn latest_news(notes: [Int], tolerance: Tolerance, pairs: [(Melon, Melon)]) -> Text {
@@ -28,4 +30,14 @@ test "a tie is reported once" {
     Thump 1: Tunk, tunk. B and A are too close to call.
       So A has the same note as B.
     """
+}
+
+test "the fewer thumps win the contest" {
+  var game = Game(Pile.of([0, 10, 20], 3) else panic("the test's pile isn't fair"))
+  _ = game.thump(0, 1)
+  _ = game.thump(1, 2)
+  expect contest(game.pick(1), 3).contains("You beat her by 1,")
+
+  _ = game.thump(0, 2)
+  expect contest(game.pick(1), 2).contains("She wins by 1,")
 }

@@ -1,0 +1,38 @@
+// A rival who gives hints and sets the score to beat. She has the player's ear, and chooses her
+// thumps from the chart alone.
+import ./chart { Chart }
+import ./game { Game }
+import ./pile { Melon, Pair, Pile }
+
+pub type Advice = thump(Pair) | pick(Melon)
+
+fn distance_from_middle(chart: Chart, melon: Melon) -> Int {
+  (chart.count_below(melon) - chart.count_above(melon)).abs()
+}
+
+// Of the pairs whose sound is still open, she prefers melons that are in the running, and then
+// those that seem nearest to the middle.
+pub fn advise(chart: Chart) -> Advice {
+  melons = chart.melons()
+  if melons.first_where(melon => chart.forces_middle(melon)) is some(melon) { return :pick(melon) }
+
+  is_out = melons.map(melon => chart.standing(melon) is not :possible)
+  distances = melons.map(melon => distance_from_middle(chart, melon))
+  var open_pairs = List<Pair>()
+  for a in melons {
+    for b in a + 1..chart.size {
+      if chart.known_sound(a, b) is none { open_pairs.push((a, b)) }
+    }
+  }
+
+  best =
+    open_pairs.min_by(((a, b)) => (Int(is_out[a]) + Int(is_out[b]), distances[a] + distances[b]))
+  :thump(best else panic("every sound is known, and yet no melon is forced"))
+}
+
+// How many thumps she takes to prove this pile's middle melon.
+pub fn thumps_needed(pile: Pile) -> Int {
+  var game = Game(pile)
+  while advise(game.chart) is :thump((first, second)) { _ = game.thump(first, second) }
+  game.chart.thumps.size
+}
