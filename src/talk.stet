@@ -61,35 +61,35 @@ fn list_names(melons: [Melon]) -> Text {
 }
 
 pub table rank_words(rank: Rank) -> Str {
-  :above    => "is higher than"
-  :below    => "is lower than"
-  :level    => "has the same note as"
-  :at_least => "is at least as high as"
-  :at_most  => "is no higher than"
-  :unknown  => "isn't ranked against"
+  :above    => "higher than"
+  :below    => "lower than"
+  :level    => "level with"
+  :at_least => "at least as high as"
+  :at_most  => "no higher than"
+  :unknown  => "not ranked against"
 }
 
-// The rankings that a thump added to the chart, apart from one that the player just heard.
+// The rankings that a thump added to the chart, apart from one that the player just heard. Melons
+// that have the same news share a sentence.
 fn deductions(before: Chart, after: Chart, thump: Thump) -> List<Text> {
-  var lines = List<Text>()
+  var subjects = Map<(Rank, List<Melon>), List<Melon>>()
   for a in after.melons() {
     for rank in [Rank.above, :at_least, :level] {
       others = after.melons().filter(b => {
+        is_new = after.rank(a, b) == rank and before.rank(a, b) != rank
         was_heard = thump.sound is not :too_close and thump.is_of(a, b)
         is_mirror_image = rank is :level and b < a
-        after.rank(a, b) == rank
-          and before.rank(a, b) != rank
-          and not was_heard
-          and not is_mirror_image
+        is_new and not was_heard and not is_mirror_image
       })
 
-      if not others.is_empty() {
-        lines.push("So {name(a)} {rank_words(rank)} {list_names(others)}.")
-      }
+      if not others.is_empty() { subjects.get_or_insert((rank, others), []).push(a) }
     }
   }
 
-  lines
+  subjects.map(((rank, others), melons) => {
+    verb = if melons.size == 1 { "is" } else { "are" }
+    "So {list_names(melons)} {verb} {rank_words(rank)} {list_names(others)}."
+  })
 }
 
 fn race(chart: Chart) -> Text {

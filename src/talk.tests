@@ -28,7 +28,7 @@ test "a thump that was bound to sound as it did is pointed out" {
 test "a tie is reported once" {
   expect latest_news([0, 0, 1, 2, 3], 0, [(1, 0)]) == """
     Thump 1: Tunk, tunk. B and A are too close to call.
-      So A has the same note as B.
+      So A is level with B.
     """
 }
 
@@ -40,4 +40,9 @@ test "the fewer thumps win the contest" {
 
   _ = game.thump(0, 2)
   expect contest(game.pick(1), 2).contains("She wins by 1,")
+}
+
+test "melons with the same news share a sentence" {
+  expect latest_news([10, 11, 12, 0, 30], 3, [(0, 1), (0, 2), (0, 3)])
+    .contains("So B and C are higher than D.")
 }

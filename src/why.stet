@@ -66,7 +66,7 @@ pub fn explain(chart: Chart, a: Melon, b: Melon) -> Text {
   rank = chart.rank(a, b)
   sound = chart.known_sound(a, b)
   gap = if sound is some(:higher | :lower) { chart.tolerance + 1 } else { 1 }
-  "{name(a)} {rank_words(rank)} {name(b)}." + match rank {
+  "{name(a)} is {rank_words(rank)} {name(b)}." + match rank {
     :above => argument(chart, a, b, gap)
     :below => argument(chart, b, a, gap)
     :at_least => argument(chart, a, b, 0)

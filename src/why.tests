@@ -17,7 +17,7 @@ test "a direct thump is preferred to a longer chain" {
 test "a pair that isn't ranked gets advice" {
   chart = chart_after([6, 4, 2], 3, [(0, 1)])
   expect explain(chart, 0, 1).ends_with("look for a melon that differs from just one.")
-  expect explain(chart, 0, 2) == "A isn't ranked against C. You haven't thumped that pair."
+  expect explain(chart, 0, 2) == "A is not ranked against C. You haven't thumped that pair."
 }
 
 test "a chain can run through the whole of the largest pile" {
