@@ -201,7 +201,6 @@ fn Chart.sunk(self, notes: [Int], melon: Melon) -> List<Int> {
 
   var note = notes[melon]
   for other in 0..@size {
-    invariant note <= notes[melon]
     invariant every seen in 0..other {
       if @may_be_above(seen, melon) { notes[seen] > note }
     }
@@ -222,7 +221,6 @@ fn Chart.lifted(self, notes: [Int], melon: Melon) -> List<Int> {
 
   var note = notes[melon]
   for other in 0..@size {
-    invariant note >= notes[melon]
     invariant every seen in 0..other {
       if @may_be_above(melon, seen) { notes[seen] < note }
     }
