@@ -6,6 +6,8 @@
 - **May a proof lean on how piles are dealt?** Here it may not. The thumps force a pick when it has
   the middle note in every pile of whole-number notes that would have sounded the same, whether or
   not the market would deal that pile.
+- **Does a possible tie spoil a proof?** Here it doesn't. With a small tolerance, the thumps can show
+  that a melon has the middle note while leaving room for another to share it. That pick is proved.
 - **What is a wrong pick called?** The spec names only proved and lucky. A wrong pick is called wrong.
 
 ## Rules that must always hold
@@ -21,3 +23,10 @@
 ## Other rules
 - A gap of exactly the tolerance is too close to call.
 - Two melons may share a note, but none shares the middle melon's.
+- Unless the tolerance is 0, at least one other melon sounds like the middle one.
+- Thumping a pair again isn't counted. A new pair is counted even if the chart knew how it would sound.
+- The chart, `why`, hints and mistyped lines are free, and don't affect the grade.
+- Only a proved pick can match or beat the stallholder. Her count is for the same pile, played from
+  the start by her own hints. It isn't the fewest possible.
+- A run is one game. `quit` or the end of the input leaves without showing the notes.
+- The exit code is 0 whatever the grade, 2 for a bad option, and 1 if the input can't be read.
