@@ -53,6 +53,9 @@ fn play(edit game: Game) -> Melon? {
 }
 
 fn main() -> u8 {
+  claim if io.read_stdin_line failed { result == 1 }
+  claim if cli.read returned _ and io.read_stdin_line never failed { result == 0 }
+
   options = cli.read<Options>("thump") catch e { return cli.report(e) }
   seed = options.seed else u64(Random.below(1_000_000))
   var game = Game(deal(options.melons, options.tolerance, seed))
