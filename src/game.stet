@@ -21,6 +21,13 @@ pub type Ending {
   claim (@grade is :wrong) == not is_middle(@pile.notes, @pick)
   claim if @grade is :lucky(notes) { @chart.is_fit_by(notes) and not is_middle(notes, @pick) }
 
+// Claims in other modules can speak of the pile, though their code can't read it.
+pub spec fn Game.hidden_pile(self) -> Pile { @pile }
+
+pub spec fn Game.hidden_sound(self, first: Melon, second: Melon) -> Sound {
+  sound_of(@pile.notes[first], @pile.notes[second], @pile.tolerance)
+}
+
 spec fn is_forced(chart: Chart, pick: Int) -> Bool {
   every notes: [Int] {
     if chart.is_fit_by(notes) { is_middle(notes, pick) }

@@ -1,13 +1,10 @@
 import cli
 import io
 import system
-import ./chart { Thump }
-import ./command
 import ./game { Game }
-import ./grid
 import ./stallholder
 import ./talk
-import ./why
+import ./turn
 import ./ear { Tolerance }
 import ./pile { Melon, PileSize, deal }
 
@@ -23,27 +20,11 @@ Options is cli.Cli
 // Prints a reply, and a blank line to set it off from what the player types next.
 fn say(text: Str) { Console.print("{text}\n") }
 
-fn thump(edit game: Game, first: Melon, second: Melon) -> Text {
-  before = game.chart
-  made = Thump { first, second, sound: game.thump(first, second) }
-  if before.has_thumped(first, second) { return talk.heard_again(made) }
-  talk.news(before, game.chart, made)
-}
-
 // Answers the player's lines until they pick a melon. Returns none if they leave without one.
 fn play(edit game: Game) -> Melon? {
   while io.read_stdin_line(system.no_limit) is some(line) {
-    typed = command.parse(line, game.chart.size) catch e {
-      say(talk.mistake(e, game.chart.size))
-      continue
-    }
-
-    match typed {
-      :thump((first, second)) => say(thump(edit game, first, second))
-      :why((first, second)) => say(why.explain(game.chart, first, second))
-      :chart => say(grid.draw(game.chart))
-      :hint => say(talk.hint(stallholder.advise(game.chart)))
-      :help => say(talk.help)
+    match turn.play_line(edit game, line) {
+      :reply(text) => say(text)
       :pick(melon) => return melon
       :quit => break
     }

@@ -88,6 +88,13 @@ test "an empty line shows the chart" with scenarios {
   })
 }
 
+test "help lists the commands, and says nothing else" with scenarios {
+  input = each("help", "?")
+  with_game(() => {
+    expect play_three(input) == "{talk.help}\n\nYou leave without a melon."
+  })
+}
+
 test "why explains a ranking" with scenarios {
   with_game(() => {
     expect play_three("bc\nab\nwhy ac\n").contains("So A is at least 1 above C.")

@@ -1,0 +1,58 @@
+// One turn of the game: a line from the player, and what comes of it.
+import ./chart { Chart, Thump }
+import ./command
+import ./game { Game }
+import ./grid
+import ./pile { Melon, Pair }
+import ./stallholder
+import ./talk
+import ./why
+
+pub type Outcome = reply(Text) | pick(Melon) | quit
+
+fn thump(edit game: Game, first: Melon, second: Melon) -> Text {
+  before = game.chart
+  made = Thump { first, second, sound: game.thump(first, second) }
+  if before.has_thumped(first, second) { return talk.heard_again(made) }
+  talk.news(before, game.chart, made)
+}
+
+pub fn play_line(edit game: Game, line: [u8]) -> Outcome fails nothing {
+  claim identical(game.hidden_pile(), (old game).hidden_pile())
+
+  // Only a thump is counted, and every other line is free.
+  claim identical(game.chart, old game.chart) or thumped_pair(line, old game.chart.size) is not none
+
+  typed = command.parse(line, game.chart.size) catch e {
+    return :reply(talk.mistake(e, game.chart.size))
+  }
+
+  match typed {
+    :thump((first, second)) => :reply(thump(edit game, first, second))
+    :why((first, second)) => :reply(why.explain(game.chart, first, second))
+    :chart => :reply(grid.draw(game.chart))
+    :hint => :reply(talk.hint(stallholder.advise(game.chart)))
+    :help => :reply(talk.help)
+    :pick(melon) => :pick(melon)
+    :quit => :quit
+  }
+}
+
+spec fn thumped_pair(line: [u8], size: Int) -> Pair? {
+  if command.parse(line, size) returns :thump(pair) { some(pair) } else { none }
+}
+
+// A turn gives away nothing about the notes but the sound of the pair that was thumped, if any.
+// Take two games with the same chart, whatever their notes. Unless the line thumps a pair that
+// sounds different in the two, it gets the same reply in both, and their charts still match.
+pub fn keeps_the_notes_hidden(edit one: Game, edit other: Game, line: [u8]) -> ProofOnly<Bool> {
+  proved require identical(one.chart, other.chart)
+  proved require if thumped_pair(line, one.chart.size) is some((a, b)) {
+    one.hidden_sound(a, b) == other.hidden_sound(a, b)
+  }
+
+  claim result
+
+  outcomes = (play_line(edit one, line), play_line(edit other, line))
+  proof_only(identical(outcomes.0, outcomes.1) and identical(one.chart, other.chart))
+}
