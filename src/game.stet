@@ -3,8 +3,9 @@ import ./chart { Chart, Thump }
 import ./ear { Sound, hear, sound_of }
 import ./pile { Melon, Pile, has_one_middle, is_middle, sounding_the_same_keeps_the_middle }
 
-// The pile is private, and only comes out of a call that ends the game.
-pub type Game { pile: Pile, pub readonly chart: Chart }
+// The pile is private, and only comes out of a call that ends the game. A game is unique, so that
+// nobody can peek by picking from a copy.
+pub unique type Game { pile: Pile, pub readonly chart: Chart }
   claim @chart.tolerance == @pile.tolerance and @chart.is_fit_by(@pile.notes)
   claim every method { identical(@pile, old @pile) }
 
@@ -36,6 +37,7 @@ spec fn is_forced(chart: Chart, pick: Int) -> Bool {
 
 pub fn Game.new(take pile: Pile) -> Game {
   claim identical(result.pile, old pile) and result.chart.thumps.is_empty()
+  claim identical(result.chart, Chart(old pile.notes.size, old pile.tolerance))
 
   Game { chart: Chart(pile.notes.size, pile.tolerance), pile }
 }

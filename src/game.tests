@@ -32,31 +32,32 @@ test "grades and standings agree with a list of all the piles that fit" (
   skipped: List<(OneOfFive, OneOfFive)>,
 ) {
   pile = deal(5, tolerance, seed)
-  var game = Game(pile)
+  var pairs = List<(Melon, Melon)>()
   for first in 0..5 {
     for second in 0..first {
-      if not skipped.any(((a, b)) => a == first and b == second) { _ = game.thump(first, second) }
+      if not skipped.any(((a, b)) => a == first and b == second) { pairs.push((first, second)) }
     }
   }
 
-  piles = fitting_piles(5, tolerance, game.chart.thumps)
+  chart = game_after(pile.notes, tolerance, pairs).chart
+  piles = fitting_piles(5, tolerance, chart.thumps)
   for pick in 0..5 {
     is_right = pile.notes[pick] == pile.notes.sorted()[2]
     is_forced = piles.all(notes => notes[pick] == notes.sorted()[2])
     is_possible = piles.any(notes => notes[pick] == notes.sorted()[2])
-    match game.chart.standing(pick) {
+    match chart.standing(pick) {
       :middle => expect is_forced
       :possible => expect is_possible and not is_forced
       :too_low => expect piles.all(notes => notes[pick] < notes.sorted()[2])
       :too_high => expect piles.all(notes => notes[pick] > notes.sorted()[2])
     }
 
-    match game.pick(pick).grade {
+    match game_after(pile.notes, tolerance, pairs).pick(pick).grade {
       :proved => expect is_forced
       :wrong => expect not is_right
       :lucky(notes) => {
         expect is_right and not is_forced and notes[pick] != notes.sorted()[2]
-        for thump in game.chart.thumps {
+        for thump in chart.thumps {
           expect model_sound(notes[thump.first], notes[thump.second], tolerance) == thump.sound
         }
       }

@@ -18,10 +18,31 @@ data Options {
 Options is cli.Cli
 
 // Prints a reply, and a blank line to set it off from what the player types next.
-fn say(text: Str) { Console.print("{text}\n") }
+fn say(text: Str) {
+  claim io.printed() == "{text}\n\n".bytes
 
-// Answers the player's lines until they pick a melon. Returns none if they leave without one.
-fn play(edit game: Game) -> Melon? {
+  Console.print("{text}\n")
+}
+
+// Welcomes the player, and answers their lines until they pick a melon. Returns none if they leave
+// without one.
+fn play(edit game: Game) -> Melon? uses Stdin, Console {
+  claim identical(game.hidden_pile(), (old game).hidden_pile())
+
+  // All that's printed is the welcome and the replies of `play_line`, which keep the notes hidden.
+  claim never uses Console except [say]
+  claim before talk.welcome(chart) { identical(chart, old game.chart) }
+  claim before say(text) {
+    talk.welcome returned text or last turn.play_line returned :reply(text)
+  }
+
+  // Nobody thumps or picks but the player.
+  claim never uses Game.thump except [turn.play_line]
+  claim never uses Game.pick
+  claim before turn.play_line(_, line) { last io.read_stdin_line returned some(line) }
+  claim if succeeds and result is some(melon) { last turn.play_line returned :pick(melon) }
+
+  say(talk.welcome(game.chart))
   while io.read_stdin_line(system.no_limit) is some(line) {
     match turn.play_line(edit game, line) {
       :reply(text) => say(text)
@@ -33,16 +54,10 @@ fn play(edit game: Game) -> Melon? {
   none
 }
 
-fn main() -> u8 {
-  claim if io.read_stdin_line failed { result == 1 }
-  claim if cli.read returned _ and io.read_stdin_line never failed { result == 0 }
+// Grades the pick, if there is one, and says how to get the same pile again.
+fn finish(take game: Game, pick: Melon?, options: Options, seed: u64) {
+  claim before Game.pick(_, melon) { pick == melon }
 
-  options = cli.read<Options>("thump") catch e { return cli.report(e) }
-  seed = options.seed else u64(Random.below(1_000_000))
-  var game = Game(deal(options.melons, options.tolerance, seed))
-  say(talk.welcome(game.chart))
-
-  pick = play(edit game) catch e { return io.report(1, "thump: {e}") }
   if pick is some(melon) {
     ending = game.pick(melon)
     say(talk.verdict(ending))
@@ -54,5 +69,31 @@ fn main() -> u8 {
   Console.print(
     "This pile again: --melons {options.melons} --tolerance {options.tolerance} --seed {seed}"
   )
+}
+
+fn deal_and_play(options: Options) uses Stdin, Console, Random {
+  // The game is played on a pile of the size and tolerance that were asked for.
+  claim before play(game) {
+    last deal(options.melons, options.tolerance) returned pile
+      and identical(game.hidden_pile(), pile)
+  }
+
+  // Only `play` prints until the game has ended, and the pick that's graded is the player's.
+  claim never uses Console except [play, finish]
+  claim before finish(_, pick) { play returned pick }
+
+  seed = options.seed else u64(Random.below(1_000_000))
+  var game = Game(deal(options.melons, options.tolerance, seed))
+  pick = play(edit game)
+  finish(game, pick, options, seed)
+}
+
+fn main() -> u8 {
+  claim if io.read_stdin_line failed { result == 1 }
+  claim if cli.read returned _ and io.read_stdin_line never failed { result == 0 }
+  claim never uses deal except [deal_and_play]
+
+  options = cli.read<Options>("thump") catch e { return cli.report(e) }
+  deal_and_play(options) catch e { return io.report(1, "thump: {e}") }
   0
 }

@@ -32,14 +32,16 @@ test "a tie is reported once" {
     """
 }
 
-test "the fewer thumps win the contest" {
+// Picks the middle of three melons that all sound different, after these thumps.
+fn ending_after(pairs: [(Melon, Melon)]) -> Ending {
   var game = Game(Pile.of([0, 10, 20], 3) else panic("the test's pile isn't fair"))
-  _ = game.thump(0, 1)
-  _ = game.thump(1, 2)
-  expect contest(game.pick(1), 3).contains("You beat her by 1,")
+  for (first, second) in pairs { _ = game.thump(first, second) }
+  game.pick(1)
+}
 
-  _ = game.thump(0, 2)
-  expect contest(game.pick(1), 2).contains("She wins by 1,")
+test "the fewer thumps win the contest" {
+  expect contest(ending_after([(0, 1), (1, 2)]), 3).contains("You beat her by 1,")
+  expect contest(ending_after([(0, 1), (1, 2), (0, 2)]), 2).contains("She wins by 1,")
 }
 
 test "melons with the same news share a sentence" {
