@@ -1,5 +1,8 @@
 // These tests run the real main on a simulated machine.
 import server/scenarios { run_command }
+import ./command { name }
+import ./ear { Sound }
+import ./model { model_sound }
 
 fn with_game(scene: fn()) { scenarios.run(main, autostart: false, scene) }
 
@@ -111,6 +114,29 @@ test "a hint names a pair, or the melon once it's forced" with scenarios {
 test "leaving keeps the notes hidden" with scenarios {
   input = each("", "quit\npick a\n")
   with_game(() => { expect play_three(input) == "You leave without a melon." })
+}
+
+test "piles that sound the same are told apart by nothing before the end" with scenarios {
+  tolerance = each(0, 1, 3)
+  pairs = each<List<(Melon, Melon)>>([], [(0, 1), (1, 2), (1, 0), (2, 3)])
+  free_lines = "help\nchart\nhint\nwhy a c\nwhy e b\na a\npick z\nmelon\n"
+  thumps = pairs.map(((a, b)) => "{name(a)} {name(b)}\n{free_lines}")
+  input = free_lines + thumps.join("")
+  with_game(() => {
+    var first_seen = Map<List<Sound>, (Melon, Text)>(), other_middles = 0
+    for seed in 0..30 {
+      pile = deal(5, tolerance, u64(seed))
+      sounds = pairs.map(((a, b)) => model_sound(pile.notes[a], pile.notes[b], tolerance))
+      run = run_command("--melons 5 --tolerance {tolerance} --seed {seed}", input: input)
+      printed = run.stdout.strip_suffix(" --seed {seed}\n") else panic("there was no seed")
+      (middle, expected) = first_seen.get_or_insert(sounds, (pile.middle, printed))
+      expect run.exit_code == 0 and run.stderr == ""
+      expect printed == expected
+      if middle != pile.middle { other_middles += 1 }
+    }
+
+    expect other_middles >= 10  // There were secrets to keep.
+  })
 }
 
 test "the last line's options deal the same pile again" with scenarios {
