@@ -1,8 +1,10 @@
 // These tests run the real main on a simulated machine.
+import random
 import server/scenarios { run_command }
 import ./command { name }
 import ./ear { Sound }
 import ./model { model_sound }
+import ./reader { Reader, letter }
 
 fn with_game(scene: fn()) { scenarios.run(main, autostart: false, scene) }
 
@@ -160,5 +162,100 @@ test "options out of range are refused" with scenarios {
   with_game(() => {
     run = run_command(arguments)
     expect run.exit_code == 2 and run.stdout == ""
+  })
+}
+
+type Move = thump(Melon, Melon) | hint
+
+fn line_for(move: Move) -> Text {
+  match move {
+    :thump(a, b) => "{letter(a)} {letter(b)}\n"
+    :hint => "hint\n"
+  }
+}
+
+fn next_paragraph(edit text: Text) -> Text {
+  whole = replace(edit text, "")
+  (paragraph, some(rest)) = whole.cut_text("\n\n") else panic("the output ended early")
+  text = rest
+  paragraph
+}
+
+// Plays a whole game, and has a Reader check all that it prints. Returns the phrases that it read.
+fn play_and_read(options: Options, moves: [Move], pick: Melon) -> Set<Text> {
+  seed = options.seed else panic("the test's pile has no seed")
+  arguments = "--melons {options.melons} --tolerance {options.tolerance} --seed {seed}"
+  run = run_command(arguments, input: moves.map(line_for).join("") + "pick {letter(pick)}\n")
+  expect run.exit_code == 0 and run.stderr == ""
+
+  var rest = copy run.stdout
+  expect next_paragraph(edit rest) == "THUMP FOR THE MIDDLE MELON"
+  var reader = Reader(next_paragraph(edit rest))
+  expect reader.heard.size == options.melons and reader.heard.tolerance == options.tolerance
+  expect next_paragraph(edit rest) == talk.help
+
+  for move in moves {
+    match move {
+      :thump(a, b) => reader.read_thump(next_paragraph(edit rest), a, b)
+      :hint => reader.read_hint(next_paragraph(edit rest))
+    }
+  }
+
+  pile = deal(options.melons, options.tolerance, seed)
+  expect reader.read_verdict(next_paragraph(edit rest), pick) == pile.notes
+  expect next_paragraph(edit rest)
+    .starts_with("The stallholder proves this pile in {stallholder.thumps_needed(pile)} ")
+  expect rest == "This pile again: {arguments}\n"
+  reader.phrases
+}
+
+// Thumps pairs at random, and asks for all that's free after each.
+fn random_moves(size: PileSize, thumps: Int, seed: u64) -> List<Move> {
+  var rng = random.new(seed), moves = List<Move>()
+  for _ in 0..thumps {
+    a = rng.below(size)
+    moves.extend([:thump(a, (a + 1 + rng.below(size - 1)) % size), :hint])
+  }
+
+  moves
+}
+
+test "every phrase comes up in these games, and follows from the thumps" with scenarios {
+  with_game(() => {
+    var phrases = Set<Text>()
+    for seed in 0..48 {
+      options = Options { melons: 3 + 2 * (seed % 3), tolerance: seed % 4, seed: u64(seed) }
+      middle = deal(options.melons, options.tolerance, u64(seed)).middle
+      moves = random_moves(options.melons, seed / 2, u64(seed))
+      phrases.add_all(play_and_read(options, moves, if seed % 5 == 0 { 0 } else { middle }))
+    }
+
+    expect phrases == Set.of<Text>([
+      "higher than",
+      "at least as high as",
+      "level with",
+      "PROVED",
+      "LUCKY",
+      "WRONG",
+    ])
+  })
+}
+
+type FewThumps = Int where 0 <= it <= 30
+
+test "all that any game prints follows from its thumps" (
+  melons: PileSize,
+  tolerance: Tolerance,
+  seed: u64,
+  thumps: FewThumps,
+  pick: u8?,
+) with scenarios {
+  with_game(() => {
+    melon = if pick is some(n) { Int(n) % melons } else { deal(melons, tolerance, seed).middle }
+    _ = play_and_read(
+      Options { melons, tolerance, seed },
+      random_moves(melons, thumps, seed),
+      melon,
+    )
   })
 }

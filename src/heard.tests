@@ -1,0 +1,89 @@
+// A plain model of what follows from some thumps, for piles that are too large to list. It shares
+// no code with the chart, and works everything out afresh.
+import ./chart { Thump }
+import ./ear { Sound }
+import ./model { SharpEar, chart_after, fitting_piles }
+
+pub data Heard { size: Int, tolerance: Int, thumps: List<Thump>, least: List<List<Int?>> }
+
+pub fn Heard.new(size: Int, tolerance: Int, thumps: [Thump]) -> Heard {
+  var least = List.filled(size, List<Int?>.filled(size, none))
+  for melon in 0..size { least[melon][melon] = 0 }
+  for thump in thumps {
+    (a, b) = (thump.first, thump.second)
+    match thump.sound {
+      :higher => least[a][b] = tolerance + 1
+      :lower => least[b][a] = tolerance + 1
+      :too_close => if a != b {
+        least[a][b] = -tolerance
+        least[b][a] = -tolerance
+      }
+    }
+  }
+
+  // This is the Floyd-Warshall algorithm.
+  for via in 0..size {
+    for a in 0..size {
+      first = least[a][via] else continue
+      for b in 0..size {
+        both = first + (least[via][b] else continue)
+        least[a][b] = max(least[a][b] else both, both)
+      }
+    }
+  }
+
+  Heard { size, tolerance, thumps, least }
+}
+
+// Whether it follows that a's note minus b's is at least `gap`.
+pub fn Heard.shows(self, a: Int, b: Int, gap: Int) -> Bool {
+  @least[a][b] is some(least) and least >= gap
+}
+
+pub fn Heard.sound(self, a: Int, b: Int) -> Sound? {
+  if @shows(a, b, @tolerance + 1) { return :higher }
+  if @shows(b, a, @tolerance + 1) { return :lower }
+  if @shows(a, b, -@tolerance) and @shows(b, a, -@tolerance) { :too_close } else { none }
+}
+
+pub fn Heard.melons(self) -> List<Int> { List.filled_by(@size, melon => melon) }
+
+pub fn Heard.count_higher(self, melon: Int) -> Int {
+  @melons().count(other => @shows(other, melon, 1))
+}
+
+pub fn Heard.count_lower(self, melon: Int) -> Int {
+  @melons().count(other => @shows(melon, other, 1))
+}
+
+pub fn Heard.rules_out(self, melon: Int) -> Bool {
+  2 * max(@count_higher(melon), @count_lower(melon)) > @size
+}
+
+// Counting the melon itself, most are no lower than it, and most are no higher.
+pub fn Heard.forces(self, melon: Int) -> Bool {
+  2 * @melons().count(other => @shows(other, melon, 0)) > @size
+    and 2 * @melons().count(other => @shows(melon, other, 0)) > @size
+}
+
+type SmallNote = Int where 0 <= it <= 6
+type OneOfFour = Int where 0 <= it <= 3
+
+test "it shows just the gaps that every pile that fits has" (
+  notes: [SmallNote; 4],
+  tolerance: SharpEar,
+  pairs: List<(OneOfFour, OneOfFour)>,
+) {
+  chart =
+    chart_after(notes.map(note => Int(note)), tolerance, pairs.map(((a, b)) => (Int(a), Int(b))))
+  heard = Heard(4, tolerance, chart.thumps)
+  piles = fitting_piles(4, tolerance, chart.thumps)
+  for a in 0..4 {
+    for b in 0..4 {
+      least = piles.map(pile => pile[a] - pile[b]).min() else panic("no pile fits")
+      for gap in -tolerance..=3 * (tolerance + 1) {
+        expect heard.shows(a, b, gap) == (least >= gap)
+      }
+    }
+  }
+}

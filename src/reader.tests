@@ -1,0 +1,193 @@
+// Reads a game's output as a player would, and holds each sentence to what the thumps so far have
+// shown. It has its own idea of what the words mean, and a line that it doesn't know fails.
+import ./chart { Thump }
+import ./ear { Sound }
+import ./heard { Heard }
+import ./model { model_sound }
+
+pub type Reader {
+  pub readonly heard: Heard,
+  told: Set<(Int, Int)> = Set(),  // The first melon was said to be higher than the second.
+  pub readonly phrases: Set<Text> = Set(),  // These were read, and so were put to the test.
+}
+
+pub fn letter(melon: Int) -> Text { "{Char(u8(melon) + 'A')}" }
+
+fn melon_named(word: Str) -> Int {
+  expect word.size == 1
+  Int(word[0]) - Int('A')
+}
+
+// Reads "A, B and C".
+fn melons_named(words: Str) -> List<Int> {
+  words.replace(" and ", ", ").split_text(", ").map(word => melon_named(word))
+}
+
+fn number(word: Str) -> Int { word.to_int() else panic("{word} isn't a number") }
+
+// The text in place of each * in the pattern, or none if it doesn't match.
+fn blanks(text: Str, pattern: Str) -> List<Text>? {
+  pieces = pattern.split('*').list()
+  var rest = try text.strip_prefix(pieces[0]), found = List<Text>()
+  for piece in pieces[1..] {
+    (blank, after) = if piece.is_empty() { (rest, some("")) } else { rest.cut_text(piece) }
+    found.push(blank)
+    rest = try after
+  }
+
+  if rest.is_empty() { found } else { none }
+}
+
+// The size and the tolerance come from the welcome alone.
+pub fn Reader.new(welcome: Str) -> Reader {
+  lines = welcome.lines()
+  some([size, last]) = blanks(
+    lines[0],
+    "There are * melons, A to *. The best is the one with the middle note.",
+  ) else panic("can't read {lines[0]}")
+  expect melon_named(last) == number(size) - 1
+
+  some([ear]) = blanks(lines[1], "Notes are whole numbers, and * too close to call.")
+    else panic("can't read {lines[1]}")
+  tolerance = match blanks(ear, "a gap of * or less is") {
+    some([gap]) => number(gap)
+    _ if ear == "only equal notes are" => 0
+    else => panic("can't read {ear}")
+  }
+
+  Reader { heard: Heard(number(size), tolerance, []) }
+}
+
+fn read_sound(sentence: Str, first: Int, second: Int) -> Sound {
+  (a, b) = (letter(first), letter(second))
+  if sentence == "Tink, tonk. {a} is higher than {b}." { return :higher }
+  if sentence == "Tonk, tink. {a} is lower than {b}." { return :lower }
+  expect sentence == "Tunk, tunk. {a} and {b} are too close to call."
+  :too_close
+}
+
+// The words have to follow from the thumps, and say all that follows about which is higher.
+fn Reader.read_ranking(edit self, a: Int, words: Str, b: Int) {
+  @phrases.add(words)
+  known =
+    (@heard.shows(a, b, 1), @heard.shows(a, b, 0), @heard.shows(b, a, 0), @heard.shows(b, a, 1))
+  expect known == match words {
+    "higher than" => (true, true, false, false)
+    "at least as high as" => (false, true, false, false)
+    "level with" => (false, true, true, false)
+    "no higher than" => (false, false, true, false)
+    "lower than" => (false, false, true, true)
+    "not ranked against" => (false, false, false, false)
+    else => panic("can't read {words}")
+  }
+}
+
+// Reads "So A and B are higher than C."
+fn Reader.read_deduction(edit self, sentence: Str) {
+  for words in ["higher than", "at least as high as", "level with"] {
+    some([subjects, objects]) =
+      blanks(sentence.replace(" are ", " is "), "So * is {words} *.") else continue
+    for a in melons_named(subjects) {
+      for b in melons_named(objects) {
+        @read_ranking(a, words, b)
+        if words == "higher than" { @told.add((a, b)) }
+      }
+    }
+
+    return
+  }
+
+  panic("can't read {sentence}")
+}
+
+pub fn Reader.read_thump(edit self, reply: Str, first: Int, second: Int) {
+  before = @heard
+  if before.thumps.any(thump => thump.is_of(first, second)) {
+    sentence =
+      reply.strip_suffix(" You'd heard that, so it's free.") else panic("can't read {reply}")
+    expect before.sound(first, second) == read_sound(sentence, first, second)
+    return
+  }
+
+  lines = reply.split_text("\n  ").list()
+  sentence =
+    lines[0].strip_prefix("Thump {before.thumps.size + 1}: ") else panic("can't read {reply}")
+  sound = read_sound(sentence, first, second)
+  @heard = Heard(before.size, before.tolerance, before.thumps + [Thump { first, second, sound }])
+  if sound is :higher { @told.add((first, second)) }
+  if sound is :lower { @told.add((second, first)) }
+
+  for line in lines[1..] {
+    if line == "The chart could have told you that." {
+      expect before.sound(first, second) == sound
+    } else if blanks(line, "That settles it: * must have the middle note.") is some([melon]) {
+      expect @heard.forces(melon_named(melon))
+    } else if blanks(line, "Still in the running: *.") is some([melons]) {
+      expect melons_named(melons) == @heard.melons().filter(melon => not @heard.rules_out(melon))
+      expect not @heard.melons().any(melon => @heard.forces(melon))
+    } else {
+      @read_deduction(line)
+    }
+  }
+
+  // The player has been told of every melon that is known to be higher than another.
+  expect @told.size == @heard.melons().sum(melon => @heard.count_lower(melon))
+}
+
+pub fn Reader.read_hint(self, reply: Str) {
+  if blanks(reply, `"You've heard enough. Pick *," says the stallholder.`) is some([melon]) {
+    expect @heard.forces(melon_named(melon))
+    return
+  }
+
+  some([a, b]) =
+    blanks(reply, `"I'd try * and *," says the stallholder.`) else panic("can't read {reply}")
+  expect @heard.sound(melon_named(a), melon_named(b)) is none
+  expect not @heard.melons().any(melon => @heard.forces(melon))
+}
+
+// Reads notes from low to high, with the pick in brackets. They have to explain every thump, by the
+// tolerance that was announced.
+fn Reader.read_notes(self, lineup: Str, pick: Int) -> List<Int> {
+  words = lineup.replace("[", "").replace("]", "").words().map(word => Text(word))
+  entries = words.chunks(2).map(entry => (melon_named(entry[0]), number(entry[1])))
+  expect entries.map(entry => entry.1).is_sorted()
+  expect entries.map(entry => entry.0).sorted() == @heard.melons()
+
+  notes = entries.sorted().map(entry => entry.1)
+  expect lineup.count("[") == 1 and lineup.contains("[{letter(pick)} {notes[pick]}]")
+  for thump in @heard.thumps {
+    expect model_sound(notes[thump.first], notes[thump.second], @heard.tolerance) == thump.sound
+  }
+
+  notes
+}
+
+fn middle_note(notes: [Int]) -> Int { notes.sorted()[notes.size / 2] }
+
+// Returns the notes that were revealed.
+pub fn Reader.read_verdict(edit self, reply: Str, pick: Int) -> List<Int> {
+  some([grade, lineups]) =
+    blanks(reply, "*\nFrom low to high, the notes were:\n*") else panic("can't read {reply}")
+  (real, imagined) = lineups.cut_text("\nFor all you heard, they could have been:\n")
+  notes = @read_notes(real, pick)
+  middle = notes.find(middle_note(notes)) else panic("there's no middle note")
+  expect notes.count(note => note == notes[middle]) == 1
+
+  thumps = @heard.thumps.size.with_noun("thump", "thumps")
+  @phrases.add(grade.cut(' ').0)
+  if pick != middle {
+    expect grade
+      == "WRONG after {thumps}. The middle melon was {letter(middle)}, not {letter(pick)}."
+  } else if @heard.forces(pick) {
+    expect grade == "PROVED in {thumps}. The middle melon had to be {letter(pick)}."
+  } else {
+    expect grade
+      == "LUCKY after {thumps}. {letter(pick)} is the middle melon, but you hadn't proved it."
+    other_notes = @read_notes(imagined else panic("there are no other notes"), pick)
+    expect other_notes[pick] != middle_note(other_notes)
+  }
+
+  expect (imagined is not none) == grade.starts_with("LUCKY")
+  notes
+}
