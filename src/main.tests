@@ -165,11 +165,12 @@ test "options out of range are refused" with scenarios {
   })
 }
 
-type Move = thump(Melon, Melon) | hint
+type Move = thump(Melon, Melon) | why(Melon, Melon) | hint
 
 fn line_for(move: Move) -> Text {
   match move {
     :thump(a, b) => "{letter(a)} {letter(b)}\n"
+    :why(a, b) => "why {letter(a)} {letter(b)}\n"
     :hint => "hint\n"
   }
 }
@@ -197,6 +198,7 @@ fn play_and_read(options: Options, moves: [Move], pick: Melon) -> Set<Text> {
   for move in moves {
     match move {
       :thump(a, b) => reader.read_thump(next_paragraph(edit rest), a, b)
+      :why(a, b) => reader.read_why(next_paragraph(edit rest), a, b)
       :hint => reader.read_hint(next_paragraph(edit rest))
     }
   }
@@ -209,12 +211,21 @@ fn play_and_read(options: Options, moves: [Move], pick: Melon) -> Set<Text> {
   reader.phrases
 }
 
-// Thumps pairs at random, and asks for all that's free after each.
+fn random_pair(edit rng: random.Rng, size: PileSize) -> (Melon, Melon) {
+  first = rng.below(size)
+  (first, (first + 1 + rng.below(size - 1)) % size)
+}
+
+// Thumps pairs at random, and asks some free questions after each.
 fn random_moves(size: PileSize, thumps: Int, seed: u64) -> List<Move> {
   var rng = random.new(seed), moves = List<Move>()
   for _ in 0..thumps {
-    a = rng.below(size)
-    moves.extend([:thump(a, (a + 1 + rng.below(size - 1)) % size), :hint])
+    (first, second) = random_pair(edit rng, size)
+    moves.extend([:thump(first, second), :hint])
+    for _ in 0..4 {
+      (a, b) = random_pair(edit rng, size)
+      moves.push(:why(a, b))
+    }
   }
 
   moves
@@ -230,14 +241,11 @@ test "every phrase comes up in these games, and follows from the thumps" with sc
       phrases.add_all(play_and_read(options, moves, if seed % 5 == 0 { 0 } else { middle }))
     }
 
-    expect phrases == Set.of<Text>([
-      "higher than",
-      "at least as high as",
-      "level with",
-      "PROVED",
-      "LUCKY",
-      "WRONG",
-    ])
+    expected = """
+      higher than, at least as high as, level with, no higher than, lower than, not ranked against,
+      at least N above, at most N below, no lower than, PROVED, LUCKY, WRONG
+      """
+    expect phrases == Set.of(expected.split(',').map(phrase => Text(phrase.trim())))
   })
 }
 

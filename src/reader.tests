@@ -134,6 +134,71 @@ pub fn Reader.read_thump(edit self, reply: Str, first: Int, second: Int) {
   expect @told.size == @heard.melons().sum(melon => @heard.count_lower(melon))
 }
 
+// "The note of `high` minus the note of `low` is at least `gap`."
+data Bound { high: Int, low: Int, gap: Int }
+
+fn Reader.read_bound(edit self, words: Str) -> Bound {
+  if blanks(words, "* is at least * above *") is some([high, gap, low]) {
+    @phrases.add("at least N above")
+    return Bound { high: melon_named(high), low: melon_named(low), gap: number(gap) }
+  }
+
+  if blanks(words, "* is at most * below *") is some([high, gap, low]) {
+    @phrases.add("at most N below")
+    return Bound { high: melon_named(high), low: melon_named(low), gap: -number(gap) }
+  }
+
+  some([high, low]) = blanks(words, "* is no lower than *") else panic("can't read {words}")
+  @phrases.add("no lower than")
+  Bound { high: melon_named(high), low: melon_named(low), gap: 0 }
+}
+
+// Reads a chain of thumps from the front of `lines`, which has to show at least the goal.
+fn Reader.read_argument(edit self, edit lines: List<Text>, goal: Bound) {
+  var so_far = Bound { high: goal.high, low: goal.high, gap: 0 }, links = 0
+  while so_far.low != goal.low {
+    line = lines.remove(0)
+    some([count, words]) = blanks(line, "By thump *, *.") else panic("can't read {line}")
+    link = @read_bound(words)
+    by_that_thump = Heard(@heard.size, @heard.tolerance, [@heard.thumps[number(count) - 1]])
+    expect link.high == so_far.low and by_that_thump.shows(link.high, link.low, link.gap)
+    so_far = Bound { high: goal.high, low: link.low, gap: so_far.gap + link.gap }
+    links += 1
+  }
+
+  expect so_far.gap >= goal.gap
+  if links > 1 {
+    line = lines.remove(0)
+    some([words]) = blanks(line, "So *.") else panic("can't read {line}")
+    expect @read_bound(words) == so_far
+  }
+}
+
+pub fn Reader.read_why(edit self, reply: Str, a: Int, b: Int) {
+  var lines = reply.split_text("\n  ").map(line => Text(line))
+  heading = lines.remove(0)
+  some([words, advice]) =
+    blanks(heading, "{letter(a)} is * {letter(b)}.*") else panic("can't read {heading}")
+  @read_ranking(a, words, b)
+
+  if words != "not ranked against" {
+    expect advice == ""
+  } else if advice == " You haven't thumped that pair." {
+    expect not @heard.thumps.any(thump => thump.is_of(a, b))
+  } else {
+    expect advice == " They sound alike, so look for a melon that differs from just one."
+    expect @heard.sound(a, b) == :too_close
+  }
+
+  for (high, low) in [(a, b), (b, a)] {
+    if @heard.shows(high, low, 0) {
+      @read_argument(edit lines, Bound { high, low, gap: Int(@heard.shows(high, low, 1)) })
+    }
+  }
+
+  expect lines.is_empty()
+}
+
 pub fn Reader.read_hint(self, reply: Str) {
   if blanks(reply, `"You've heard enough. Pick *," says the stallholder.`) is some([melon]) {
     expect @heard.forces(melon_named(melon))
