@@ -199,6 +199,73 @@ pub fn Reader.read_why(edit self, reply: Str, a: Int, b: Int) {
   expect lines.is_empty()
 }
 
+// What a mark in the grid says of the row's melon beside the column's: their ranking, the sound
+// that they must make if it names one, and its entry in the key.
+fn mark_meaning(symbol: Str) -> (Str, Sound?, Str) {
+  match symbol {
+    ">>" => ("higher than", :higher, "sounds higher")
+    "<<" => ("lower than", :lower, "sounds lower")
+    ">" => ("higher than", none, "is higher, but may sound alike")
+    "<" => ("lower than", none, "is lower, but may sound alike")
+    "~>" => ("higher than", :too_close, "sounds alike, but is higher")
+    "~<" => ("lower than", :too_close, "sounds alike, but is lower")
+    ">=" => ("at least as high as", none, "is at least as high")
+    "<=" => ("no higher than", none, "is no higher")
+    "=" => ("level with", :too_close, "has the same note")
+    "~" => ("not ranked against", :too_close, "sounds alike, and isn't ranked")
+    "." => ("not ranked against", none, "isn't ranked")
+    else => panic("can't read {symbol}")
+  }
+}
+
+// Returns the row's marks.
+fn Reader.read_row(edit self, line: Str, row: Int) -> List<Text> {
+  size = @heard.size
+  words = line.words().list()
+  expect words[0] == letter(row) and words[row + 1] == "\\"
+
+  var marks = List<Text>()
+  for column, symbol in words[1..=size] {
+    if column == row { continue }
+    (ranking, sound, _) = mark_meaning(symbol)
+    @read_ranking(row, ranking, column)
+
+    // Those two marks are silent about the sound, even if it's known.
+    if symbol is not ">=" | "<=" { expect @heard.sound(row, column) == sound }
+    marks.push(symbol)
+  }
+
+  (lower, higher) = (number(words[size + 1]), number(words[size + 2]))
+  expect lower == @heard.count_lower(row) and higher == @heard.count_higher(row)
+
+  standing = words[size + 3..].join(" ")
+  @phrases.extend(marks)
+  if standing != "" { @phrases.add(standing) }
+  match standing {
+    "the middle!" => expect @heard.forces(row)
+    "too low" => expect 2 * higher > size
+    "too high" => expect 2 * lower > size
+    else => expect standing == "" and not @heard.forces(row) and not @heard.rules_out(row)
+  }
+
+  marks
+}
+
+pub fn Reader.read_chart(edit self, grid: Str, key: Str) {
+  rows = grid.lines()
+  expect rows.size == @heard.size + 1
+  expect rows[0].words().list().join(" ") == "{@heard.melons().map(letter).join(" ")} lower higher"
+
+  var marks = Set<Text>()
+  for row, line in rows[1..] { marks.extend(@read_row(line, row)) }
+
+  entries = key.lines().map(line => line.words().list().join(" "))
+  half = (@heard.size - 1) / 2
+  expect entries[0]
+    == "The middle melon has {half} lower and {half} higher. Beside a column's melon, the row's:"
+  expect entries[1..].sorted() == marks.map(symbol => "{symbol} {mark_meaning(symbol).2}").sorted()
+}
+
 pub fn Reader.read_hint(self, reply: Str) {
   if blanks(reply, `"You've heard enough. Pick *," says the stallholder.`) is some([melon]) {
     expect @heard.forces(melon_named(melon))
