@@ -1,7 +1,7 @@
 // The recorded thumps, and all that follows from them. A chart never holds the real notes.
 import ./ear { Sound, Tolerance, sound_of }
 import ./gaps { Gaps }
-import ./pile { Melon, all_melons, is_middle }
+import ./pile { Melon, all_melons, is_middle, notes_above, notes_below }
 
 pub data Thump { first: Melon, second: Melon, sound: Sound }
 
@@ -149,11 +149,21 @@ pub fn Chart.forces_middle(self, melon: Melon) -> Bool {
 
 // How many melons are known to be higher than this one.
 pub fn Chart.count_above(self, melon: Melon) -> Int {
+  require 0 <= melon < @size
+  claim every notes: [Int] {
+    if @is_fit_by(notes) { result <= notes_above(notes, melon) }
+  }
+
   @melons().count(other => @leads_by(other, melon, 1))
 }
 
 // How many melons are known to be lower than this one.
 pub fn Chart.count_below(self, melon: Melon) -> Int {
+  require 0 <= melon < @size
+  claim every notes: [Int] {
+    if @is_fit_by(notes) { result <= notes_below(notes, melon) }
+  }
+
   @melons().count(other => @leads_by(melon, other, 1))
 }
 
@@ -170,6 +180,15 @@ pub fn Chart.standing(self, melon: Melon) -> Standing {
     every notes: [Int] {
       if @is_fit_by(notes) { not is_middle(notes, melon) }
     }
+  }
+
+  // A melon is crossed off on the right side.
+  claim every notes: [Int] {
+    if @is_fit_by(notes) and result is :too_low { notes_above(notes, melon) > @size / 2 }
+  }
+
+  claim every notes: [Int] {
+    if @is_fit_by(notes) and result is :too_high { notes_below(notes, melon) > @size / 2 }
   }
 
   if @count_above(melon) > @size / 2 { return :too_low }

@@ -39,7 +39,32 @@ table standing_words(standing: Standing) -> Str {
   :too_high => "too high"
 }
 
+// What a player takes a symbol to say, where `gap` is the row's note minus the column's.
+spec fn symbol_is_true(symbol: Str, gap: Int, tolerance: Int) -> Bool {
+  match symbol {
+    ">>" => gap > tolerance
+    "<<" => gap < -tolerance
+    ">" => gap > 0
+    "<" => gap < 0
+    "~>" => 0 < gap <= tolerance
+    "~<" => -tolerance <= gap < 0
+    ">=" => gap >= 0
+    "<=" => gap <= 0
+    "=" => gap == 0
+    "~" => -tolerance <= gap <= tolerance
+    else => symbol == "."
+  }
+}
+
 fn mark_at(chart: Chart, row: Melon, column: Melon) -> Mark? {
+  require 0 <= row < chart.size, 0 <= column < chart.size
+  claim (result is none) == (row == column)
+  claim every notes: [Int] {
+    if chart.is_fit_by(notes) and result is some(mark) {
+      symbol_is_true(mark.symbol, notes[row] - notes[column], chart.tolerance)
+    }
+  }
+
   if row == column { return none }
   mark_for(chart.rank(row, column), chart.known_sound(row, column))
 }

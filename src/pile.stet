@@ -18,11 +18,23 @@ pub type Pile {
   claim is_middle(@notes, @middle)
   claim is_distinguishable(@notes, @tolerance, @middle)
 
+pub spec fn notes_above(notes: [Int], melon: Int) -> Int {
+  require 0 <= melon < notes.size
+
+  range_list(0, notes.size).count(other => notes[other] > notes[melon])
+}
+
+pub spec fn notes_below(notes: [Int], melon: Int) -> Int {
+  require 0 <= melon < notes.size
+
+  range_list(0, notes.size).count(other => notes[other] < notes[melon])
+}
+
 // Neither the higher notes nor the lower ones are a majority.
 pub spec fn is_middle(notes: [Int], melon: Int) -> Bool {
   0 <= melon < notes.size
-    and range_list(0, notes.size).count(other => notes[other] > notes[melon]) <= notes.size / 2
-    and range_list(0, notes.size).count(other => notes[other] < notes[melon]) <= notes.size / 2
+    and notes_above(notes, melon) <= notes.size / 2
+    and notes_below(notes, melon) <= notes.size / 2
 }
 
 // Some melon, which may be one of the two, sounds different beside `a` than beside `b`.

@@ -1,5 +1,5 @@
 // What the program says to the player.
-import ./chart { Chart, Rank, Thump }
+import ./chart { Chart, Rank, Thump, is_ranked }
 import ./command { Mistake, name }
 import ./game { Ending }
 import ./pile { Melon, all_melons }
@@ -67,6 +67,22 @@ pub table rank_words(rank: Rank) -> Str {
   :at_least => "at least as high as"
   :at_most  => "no higher than"
   :unknown  => "not ranked against"
+}
+
+// What a player takes the words to say of two notes.
+spec fn words_are_true(first: Int, words: Str, second: Int) -> Bool {
+  match words {
+    "higher than" => first > second
+    "lower than" => first < second
+    "level with" => first == second
+    "at least as high as" => first >= second
+    "no higher than" => first <= second
+    else => words == "not ranked against"
+  }
+}
+
+pub proof fn words_say_just_the_rank(first: Int, rank: Rank, second: Int) {
+  claim words_are_true(first, rank_words(rank), second) == is_ranked(first, second, rank)
 }
 
 // The rankings that a thump added to the chart, apart from one that the player just heard. Melons
