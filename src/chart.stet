@@ -1,4 +1,6 @@
 // The recorded thumps, and all that follows from them. A chart never holds the real notes.
+part proofs/chart
+
 import ./ear { Sound, Tolerance, sound_of }
 import ./gaps { Gaps }
 import ./pile { Melon, all_melons, is_middle, notes_above, notes_below }

@@ -60,3 +60,11 @@ test "the chart has all that's true of every pile that fits, and nothing else" (
     }
   }
 }
+
+// The proofs that the chart misses nothing only cover calls of `narrowed` that return.
+test "the notes that go against an open ranking can be found" {
+  chart = chart_after([6, 4, 2], 3, [(0, 1), (0, 2)])
+  expect chart.narrowed([6, 4, 2], 0, 1, 1) == [4, 4, 0]
+  expect chart.narrowed([6, 4, 2], 0, 1, 0) == [3, 4, -1]
+  expect chart.narrowed([6, 4, 2], 2, 1, 0) == [6, 4, 2]
+}
