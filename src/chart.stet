@@ -76,6 +76,8 @@ pub fn Thump.is_of(self, a: Melon, b: Melon) -> Bool {
 }
 
 pub fn Chart.has_thumped(self, a: Melon, b: Melon) -> Bool {
+  claim result == any thump in @thumps { is_pair(thump, a, b) }
+
   @thumps.any(thump => thump.is_of(a, b))
 }
 

@@ -29,7 +29,7 @@ pub spec fn Game.hidden_sound(self, first: Melon, second: Melon) -> Sound {
   sound_of(@pile.notes[first], @pile.notes[second], @pile.tolerance)
 }
 
-spec fn is_forced(chart: Chart, pick: Int) -> Bool {
+pub spec fn is_forced(chart: Chart, pick: Int) -> Bool {
   every notes: [Int] {
     if chart.is_fit_by(notes) { is_middle(notes, pick) }
   }
@@ -46,6 +46,7 @@ pub fn Game.new(take pile: Pile) -> Game {
 pub fn Game.thump(edit self, first: Melon, second: Melon) -> Sound {
   require 0 <= first < @chart.size, 0 <= second < @chart.size
   claim result == sound_of(@pile.notes[first], @pile.notes[second], @pile.tolerance)
+  claim @chart.has_thumped(first, second)
   claim @chart.thumps
     == if (old @chart).has_thumped(first, second) {
       old @chart.thumps

@@ -1,7 +1,7 @@
 // A rival who gives hints and sets the score to beat. She has the player's ear, and chooses her
 // thumps from the chart alone.
 import ./chart { Chart }
-import ./game { Game }
+import ./game { Game, is_forced }
 import ./pile { Melon, Pair, Pile }
 
 pub type Advice = thump(Pair) | pick(Melon)
@@ -13,6 +13,15 @@ fn distance_from_middle(chart: Chart, melon: Melon) -> Int {
 // Of the pairs whose sound is still open, she prefers melons that are in the running, and then
 // those that seem nearest to the middle.
 pub fn advise(chart: Chart) -> Advice {
+  // She never tells the player to guess, or to thump on once a pick would be proved.
+  claim if result is :pick(melon) { is_forced(chart, melon) }
+  claim if result is :thump(_) {
+    every melon in 0..chart.size { not chart.forces_middle(melon) }
+  }
+
+  // Nor does she suggest a thump whose sound the chart knows.
+  claim if result is :thump((a, b)) { 0 <= a < b < chart.size and chart.known_sound(a, b) is none }
+
   melons = chart.melons()
   if melons.first_where(melon => chart.forces_middle(melon)) is some(melon) { return :pick(melon) }
 
