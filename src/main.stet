@@ -36,6 +36,13 @@ fn play(edit game: Game) -> Melon? uses Stdin, Console {
     talk.welcome returned text or last turn.play_line returned :reply(text)
   }
 
+  // Nor can a reply be repeated or left out, or the game cut short, to give something away.
+  claim before say(_) { say.calls.size == turn.play_line.calls.size }
+  claim before turn.play_line(_, _) { say.calls.size == turn.play_line.calls.size + 1 }
+  claim if succeeds and result is none {
+    last io.read_stdin_line returned none or last turn.play_line returned :quit
+  }
+
   // Nobody thumps or picks but the player.
   claim never uses Game.thump except [turn.play_line]
   claim never uses Game.pick
