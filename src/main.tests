@@ -149,6 +149,33 @@ test "the last line's options deal the same pile again" with scenarios {
   })
 }
 
+test "the usual pile has seven melons and a tolerance of 3" with scenarios {
+  with_game(() => {
+    expect run_command("--seed 5") == run_command("--melons 7 --tolerance 3 --seed 5")
+  })
+}
+
+test "a player who follows every hint draws with the stallholder" with scenarios {
+  arguments = "--melons {each(5, 7)} --tolerance {each(0, 3)} --seed {each(1, 2)}"
+  with_game(() => {
+    var input = "", thumps = 0
+    loop {
+      printed = run_command(arguments, input: input + "hint\n").stdout
+      if printed.cut_text("Pick ").1 is some(melon) {
+        ending = run_command(arguments, input: input + "pick {melon[..1]}\n").stdout
+        expect ending.contains("PROVED in {thumps} thumps.")
+        expect ending.contains("proves this pile in {thumps} thumps. It's a draw")
+        return
+      }
+
+      pair = printed.cut_text("I'd try ").1 else panic("there was no hint")
+      input.add("{pair.cut(',').0.replace(" and ", " ")}\n")
+      thumps += 1
+      expect thumps <= 21
+    }
+  })
+}
+
 test "options out of range are refused" with scenarios {
   arguments = each(
     "--melons 1",
