@@ -1,6 +1,7 @@
 import cli
 import io
 import system
+import ./chart { Chart }
 import ./game { Game }
 import ./stallholder
 import ./talk
@@ -84,6 +85,13 @@ fn deal_and_play(options: Options) uses Stdin, Console, Random {
     last deal(options.melons, options.tolerance) returned pile
       and identical(game.hidden_pile(), pile)
   }
+
+  // It starts from a blank chart, and nothing is added to that behind the player's back.
+  claim before play(game) {
+    identical(game.chart, Chart(options.melons, options.tolerance))
+  }
+
+  claim never uses Game.thump except [play, stallholder.thumps_needed]
 
   // Only `play` prints until the game has ended, and the pick that's graded is the player's.
   claim never uses Console except [play, finish]
