@@ -53,11 +53,9 @@ pub fn keeps_the_notes_hidden(edit one: Game, edit other: Game, line: [u8]) -> P
 
   claim result
 
-  spec is_thump = thumped_pair(line, one.chart.size) is not none
   outcomes = (play_line(edit one, line), play_line(edit other, line))
 
-  // These steps keep the search short.
-  prove identical(one.chart, other.chart) by { cases is_thump }
-  prove identical(outcomes.0, outcomes.1) by { cases is_thump }
+  // This step keeps the search short.
+  prove identical(one.chart, other.chart)
   proof_only(identical(outcomes.0, outcomes.1) and identical(one.chart, other.chart))
 }
