@@ -93,6 +93,21 @@ test "an empty line shows the chart" with scenarios {
   })
 }
 
+test "the chart shows a close call, even if one melon is at least as high" with scenarios {
+  with_game(() => {
+    input = "ab\nac\nbc\nbd\nce\nde\nchart\nae\n"
+    printed = run_command("--tolerance 1 --seed 1", input: input).stdout
+    expect printed.contains("A and E are too close to call.\n  The chart could have told you that.")
+
+    // C and E were heard to sound alike, and it follows that A and E do too.
+    for melon in ["C", "A"] {
+      row = printed.lines().first_where(line => line.starts_with("  {melon}  "))
+        else panic("there's no row for {melon}")
+      expect row.words().list()[5].starts_with("~")
+    }
+  })
+}
+
 test "help lists the commands, and says nothing else" with scenarios {
   input = each("help", "?")
   with_game(() => {
