@@ -1,7 +1,7 @@
 // Draws the chart as a grid, with a row and a column for each melon.
-import ./chart { Chart, Rank, Standing }
+import ./chart { Chart, Rank, Standing, is_ranked }
 import ./command { name }
-import ./ear { Sound }
+import ./ear { Sound, sound_of }
 import ./pile { Melon }
 
 table Mark       | symbol: Str | meaning: Str {
@@ -62,6 +62,16 @@ fn mark_at(chart: Chart, row: Melon, column: Melon) -> Mark? {
   claim every notes: [Int] {
     if chart.is_fit_by(notes) and result is some(mark) {
       symbol_is_true(mark.symbol, notes[row] - notes[column], chart.tolerance)
+    }
+  }
+
+  // The symbol leaves nothing out. Any gap that it allows has the chart's ranking, and its sound.
+  claim every gap: Int {
+    if result is some(mark) and symbol_is_true(mark.symbol, gap, chart.tolerance) {
+      is_ranked(gap, 0, chart.rank(row, column))
+        and if chart.known_sound(row, column) is some(sound) {
+          sound_of(gap, 0, chart.tolerance) == sound
+        }
     }
   }
 

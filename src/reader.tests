@@ -229,9 +229,7 @@ fn Reader.read_row(edit self, line: Str, row: Int) -> List<Text> {
     if column == row { continue }
     (ranking, sound, _) = mark_meaning(symbol)
     @read_ranking(row, ranking, column)
-
-    // Those two marks are silent about the sound, even if it's known.
-    if symbol is not ">=" | "<=" { expect @heard.sound(row, column) == sound }
+    expect @heard.sound(row, column) == sound
     marks.push(symbol)
   }
 
