@@ -25,7 +25,8 @@
 - Two melons may share a note, but none shares the middle melon's.
 - Unless the tolerance is 0, at least one other melon sounds like the middle one.
 - Thumping a pair again isn't counted. A new pair is counted even if the chart knew how it would sound.
-- The grid's `>=` and `<=` don't say whether the two melons sound alike, even if that's known.
+- The grid shows each pair's ranking and sound, if they're known. It doesn't show that just one of the
+  three sounds has been ruled out.
 - The chart, `why`, hints and mistyped lines are free, and don't affect the grade.
 - Only a proved pick can match or beat the stallholder. Her count is for the same pile, played from
   the start by her own hints. It isn't the fewest possible.

@@ -11,6 +11,8 @@ table Mark       | symbol: Str | meaning: Str {
   lower          | "<"         | "is lower, but may sound alike"
   alike_higher   | "~>"        | "sounds alike, but is higher"
   alike_lower    | "~<"        | "sounds alike, but is lower"
+  alike_at_least | "~+"        | "sounds alike, and is at least as high"
+  alike_at_most  | "~-"        | "sounds alike, and is no higher"
   at_least       | ">="        | "is at least as high"
   at_most        | "<="        | "is no higher"
   level          | "="         | "has the same note"
@@ -25,7 +27,9 @@ table mark_for(rank: Rank, sound: Sound?) -> Mark {
   :below    | some(:lower)     => :clearly_lower
   :below    | some(:too_close) => :alike_lower
   :below    | _                => :lower
+  :at_least | some(:too_close) => :alike_at_least
   :at_least | _                => :at_least
+  :at_most  | some(:too_close) => :alike_at_most
   :at_most  | _                => :at_most
   :level    | _                => :level
   :unknown  | some(:too_close) => :alike
@@ -48,6 +52,8 @@ spec fn symbol_is_true(symbol: Str, gap: Int, tolerance: Int) -> Bool {
     "<" => gap < 0
     "~>" => 0 < gap <= tolerance
     "~<" => -tolerance <= gap < 0
+    "~+" => 0 <= gap <= tolerance
+    "~-" => -tolerance <= gap <= 0
     ">=" => gap >= 0
     "<=" => gap <= 0
     "=" => gap == 0

@@ -23,5 +23,8 @@ test "the other marks" {
   expect mark_at(chart, 0, 2) == :higher and mark_at(chart, 2, 0) == :lower
   expect mark_at(chart, 0, 3) == :at_least and mark_at(chart, 3, 0) == :at_most
   expect mark_at(chart, 1, 2) == :alike
+
+  closed = chart_after([2, 0, 1, 2], 1, [(0, 1), (1, 2), (2, 3), (0, 3)])
+  expect mark_at(closed, 0, 3) == :alike_at_least and mark_at(closed, 3, 0) == :alike_at_most
   expect mark_at(chart_after([5, 5], 0, [(0, 1)]), 0, 1) == :level
 }

@@ -209,6 +209,8 @@ fn mark_meaning(symbol: Str) -> (Str, Sound?, Str) {
     "<" => ("lower than", none, "is lower, but may sound alike")
     "~>" => ("higher than", :too_close, "sounds alike, but is higher")
     "~<" => ("lower than", :too_close, "sounds alike, but is lower")
+    "~+" => ("at least as high as", :too_close, "sounds alike, and is at least as high")
+    "~-" => ("no higher than", :too_close, "sounds alike, and is no higher")
     ">=" => ("at least as high as", none, "is at least as high")
     "<=" => ("no higher than", none, "is no higher")
     "=" => ("level with", :too_close, "has the same note")
