@@ -108,6 +108,16 @@ test "the chart shows a close call, even if one melon is at least as high" with 
   })
 }
 
+test "the chart doesn't promise that no melon is level with the middle one" with scenarios {
+  with_game(() => {
+    // With A level with B, and D with E, only C could have exactly 2 lower and 2 higher.
+    input = "ab\nde\nchart\npick c\n"
+    printed = run_command("--melons 5 --tolerance 0 --seed 7", input: input).stdout
+    expect printed.contains("LUCKY after 2 thumps")
+    expect not printed.contains("has 2 lower and 2 higher")
+  })
+}
+
 test "help lists the commands, and says nothing else" with scenarios {
   input = each("help", "?")
   with_game(() => {
