@@ -5,7 +5,9 @@
   the chart reasons with it, and with the fact that notes are whole numbers.
 - **May a proof lean on how piles are dealt?** Here it may not. The thumps force a pick when it has
   the middle note in every pile of whole-number notes that would have sounded the same, whether or
-  not the market would deal that pile.
+  not the market would deal that pile. So with `--melons 3 --seed 1`, `ab`, `ac`, `pick a` is lucky,
+  though A is the middle of every fair pile that sounds like that. The alternative is to count only
+  fair piles, and call it proved.
 - **Does a possible tie spoil a proof?** Here it doesn't. With a small tolerance, the thumps can show
   that a melon has the middle note while leaving room for another to share it. That pick is proved.
 - **What is a wrong pick called?** The spec names only proved and lucky. A wrong pick is called wrong.

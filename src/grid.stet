@@ -101,9 +101,9 @@ pub fn draw(chart: Chart) -> Text {
   var lines: List<Text> = ["     {names} lower  higher"]
   for melon in melons { lines.push(draw_row(chart, melon, marks[melon])) }
   lines.push("")
-  lines.push(
-    "  The middle melon has {chart.size / 2} lower and {chart.size / 2} higher. Beside a column's melon, the row's:"
-  )
+  half = chart.size / 2
+  lines.push("  The middle melon has at most {half} lower and at most {half} higher.")
+  lines.push("  Beside a column's melon, the row's:")
   for mark in Mark.all {
     if marks.any(row => row.has(mark)) { lines.push("    {mark.symbol.pad_end(3)} {mark.meaning}") }
   }

@@ -9,7 +9,8 @@ test "the grid shows what was heard and what follows, and the key has just those
       D  << << << \\  .       0       3  too low
       E  .  .  .  .  \\       0       0
 
-      The middle melon has 2 lower and 2 higher. Beside a column's melon, the row's:
+      The middle melon has at most 2 lower and at most 2 higher.
+      Beside a column's melon, the row's:
         >>  sounds higher
         <<  sounds lower
         ~>  sounds alike, but is higher

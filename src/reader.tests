@@ -270,10 +270,8 @@ pub fn Reader.read_chart(edit self, grid: Str, key: Str) {
   for row, line in rows[1..] { marks.extend(@read_row(line, row)) }
 
   entries = key.lines().map(line => line.words().list().join(" "))
-  some([lower, higher]) = blanks(
-    entries[0],
-    "The middle melon has * lower and * higher. Beside a column's melon, the row's:",
-  ) else panic("can't read {entries[0]}")
+  some([lower, higher]) = blanks(entries[0], "The middle melon has * lower and * higher.")
+    else panic("can't read {entries[0]}")
   half = (@heard.size - 1) / 2
   for words in [lower, higher] {
     expect amounts_to(half, words) and not amounts_to(half + 1, words)
@@ -281,7 +279,8 @@ pub fn Reader.read_chart(edit self, grid: Str, key: Str) {
 
   @middle_has = (lower, higher)
 
-  expect entries[1..].sorted() == marks.map(symbol => "{symbol} {mark_meaning(symbol).2}").sorted()
+  expect entries[1] == "Beside a column's melon, the row's:"
+  expect entries[2..].sorted() == marks.map(symbol => "{symbol} {mark_meaning(symbol).2}").sorted()
 }
 
 pub fn Reader.read_hint(self, reply: Str) {
