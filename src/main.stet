@@ -34,7 +34,11 @@ fn play(edit game: Game) -> Melon? uses Stdin, Console {
   claim never uses Console except [say]
   claim before talk.welcome(chart) { identical(chart, old game.chart) }
   claim before say(text) {
-    talk.welcome returned text or last turn.play_line returned :reply(text)
+    if say.calls.size == 0 {
+      talk.welcome returned text
+    } else {
+      last turn.play_line returned :reply(text)
+    }
   }
 
   // Nor can a reply be repeated or left out, or the game cut short, to give something away.
@@ -43,6 +47,10 @@ fn play(edit game: Game) -> Melon? uses Stdin, Console {
   claim if succeeds and result is none {
     last io.read_stdin_line returned none or last turn.play_line returned :quit
   }
+
+  // Each line that's read is played once, and answered before the next is read.
+  claim before turn.play_line(_, _) { io.read_stdin_line.calls.size == say.calls.size }
+  claim before io.read_stdin_line(_) { say.calls.size == io.read_stdin_line.calls.size + 1 }
 
   // Nobody thumps or picks but the player.
   claim never uses Game.thump except [turn.play_line]
