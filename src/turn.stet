@@ -23,6 +23,22 @@ pub fn play_line(edit game: Game, line: [u8]) -> Outcome fails nothing {
   // Only a thump is counted, and every other line is free.
   claim identical(game.chart, old game.chart) or thumped_pair(line, old game.chart.size) is not none
 
+  // A new pair is charted as it was typed, and the player is told of just what it sounded like.
+  claim if thumped_pair(line, old game.chart.size) is some((first, second))
+      and not (old game.chart).has_thumped(first, second) {
+    game.chart.thumps
+      == old game.chart.thumps + [Thump { first, second, sound: game.hidden_sound(first, second) }]
+  }
+
+  claim before talk.news(_, _, told) { is_true_thump(told, old game, line) }
+  claim before talk.heard_again(told) { is_true_thump(told, old game, line) }
+
+  // The game ends just when the player says so, and with the melon that they named.
+  claim (result is :quit) == (command.parse(line, old game.chart.size) returns :quit)
+  claim every melon: Melon {
+    (result == :pick(melon)) == (command.parse(line, old game.chart.size) returns :pick(melon))
+  }
+
   typed = command.parse(line, game.chart.size) catch e {
     return :reply(talk.mistake(e, game.chart.size))
   }
@@ -40,6 +56,11 @@ pub fn play_line(edit game: Game, line: [u8]) -> Outcome fails nothing {
 
 spec fn thumped_pair(line: [u8], size: Int) -> Pair? {
   if command.parse(line, size) returns :thump(pair) { some(pair) } else { none }
+}
+
+spec fn is_true_thump(thump: Thump, game: Game, line: [u8]) -> Bool {
+  thumped_pair(line, game.chart.size) == (thump.first, thump.second)
+    and thump.sound == game.hidden_sound(thump.first, thump.second)
 }
 
 // A turn gives away nothing about the notes but the sound of the pair that was thumped, if any.
