@@ -72,7 +72,8 @@ fn play(edit game: Game) -> Melon? uses Stdin, Console {
 
 // Grades the pick, if there is one, and says how to get the same pile again.
 fn finish(take game: Game, pick: Melon?, options: Options, seed: u64) {
-  claim before Game.pick(_, melon) { pick == melon }
+  claim before Game.pick(graded, melon) { identical(graded, old game) and pick == melon }
+  claim before talk.verdict(ending) { last Game.pick returned graded and identical(ending, graded) }
 
   if pick is some(melon) {
     ending = game.pick(melon)
@@ -101,9 +102,12 @@ fn deal_and_play(options: Options) uses Stdin, Console, Random {
 
   claim never uses Game.thump except [play, stallholder.thumps_needed]
 
-  // Only `play` prints until the game has ended, and the pick that's graded is the player's.
+  // Only `play` prints until the game has ended, and what's graded is the player's game and pick.
   claim never uses Console except [play, finish]
-  claim before finish(_, pick) { play returned pick }
+  claim before finish(game, pick) {
+    play.calls.size == 1
+      and every play(played) returned chosen { identical(game, played) and pick == chosen }
+  }
 
   seed = options.seed else u64(Random.below(1_000_000))
   var game = Game(deal(options.melons, options.tolerance, seed))
