@@ -1,8 +1,8 @@
 // What the program says to the player.
 import ./chart { Chart, Rank, Thump, is_ranked }
 import ./command { Mistake, name }
-import ./game { Ending }
-import ./pile { Melon, all_melons }
+import ./game { Ending, is_forced }
+import ./pile { Melon, all_melons, is_middle }
 import ./stallholder { Advice }
 
 pub const help = """
@@ -146,6 +146,9 @@ fn lineup(notes: [Int], pick: Melon) -> Text {
 }
 
 pub fn verdict(ending: Ending) -> Text {
+  claim result.starts_with("PROVED") == is_forced(ending.chart, ending.pick)
+  claim result.starts_with("WRONG") == not is_middle(ending.pile.notes, ending.pick)
+
   pick = name(ending.pick)
   thumps = ending.chart.thumps.size.with_noun("thump", "thumps")
   notes = "From low to high, the notes were:\n{lineup(ending.pile.notes, ending.pick)}"
