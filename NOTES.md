@@ -11,6 +11,8 @@
 - **Does a possible tie spoil a proof?** Here it doesn't. With a small tolerance, the thumps can show
   that a melon has the middle note while leaving room for another to share it. That pick is proved.
 - **What is a wrong pick called?** The spec names only proved and lucky. A wrong pick is called wrong.
+- **Should a full disk stop the game?** Here the game plays on unseen, and reports the lost output
+  when it ends. The alternative is to stop at the first reply that can't be written.
 
 ## Rules that must always hold
 1. The notes and my ear's tolerance never change during a game, and every thump tells the truth
@@ -34,3 +36,4 @@
   the start by her own hints. It isn't the fewest possible.
 - A run is one game. `quit` or the end of the input leaves without showing the notes.
 - The exit code is 0 whatever the grade, 2 for a bad option, and 1 if the input can't be read.
+  It's 101 if the output couldn't be written, and 141 if the output's reader has left.
