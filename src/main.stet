@@ -74,6 +74,8 @@ fn play(edit game: Game) -> Melon? uses Stdin, Console {
 fn finish(take game: Game, pick: Melon?, options: Options, seed: u64) {
   claim before Game.pick(graded, melon) { identical(graded, old game) and pick == melon }
   claim before talk.verdict(ending) { last Game.pick returned graded and identical(ending, graded) }
+  claim pick is none or talk.verdict called
+  claim after talk.verdict(_) returned text { say(text) called }
 
   if pick is some(melon) {
     ending = game.pick(melon)
@@ -108,6 +110,8 @@ fn deal_and_play(options: Options) uses Stdin, Console, Random {
     play.calls.size == 1
       and every play(played) returned chosen { identical(game, played) and pick == chosen }
   }
+
+  claim if succeeds { finish called }
 
   seed = options.seed else u64(Random.below(1_000_000))
   var game = Game(deal(options.melons, options.tolerance, seed))
