@@ -11,6 +11,9 @@
 - **Does a possible tie spoil a proof?** Here it doesn't. With a small tolerance, the thumps can show
   that a melon has the middle note while leaving room for another to share it. That pick is proved.
 - **What is a wrong pick called?** The spec names only proved and lucky. A wrong pick is called wrong.
+- **Should `why` say when two melons can never be ranked?** Here, for any unranked pair that sounds
+  alike, it says to look for a melon that differs from just one, even if all of them have been tried.
+  The alternative is to say that there's none.
 - **Should a full disk stop the game?** Here the game plays on unseen, and reports the lost output
   when it ends. The alternative is to stop at the first reply that can't be written.
 
