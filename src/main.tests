@@ -131,6 +131,34 @@ test "why explains a ranking" with scenarios {
   })
 }
 
+// Types these lines, which have commas between them, and returns the reply to each `why`.
+fn answers_to_why(arguments: Str, lines: Str) -> List<Text> {
+  typed = lines.split_text(", ").map(line => Text(line))
+  run = run_command(arguments, input: typed.join("\n"))
+  expect run.exit_code == 0 and run.stderr == ""
+
+  var rest = Text(run.stdout.cut_text("{talk.help}\n\n").1 else panic("there was no welcome"))
+  typed.filter_map(line => {
+    reply = next_paragraph(edit rest)
+    if line.lower_ascii().starts_with("why") { reply } else { none }
+  })
+}
+
+fn no_third_melon(a: Str, b: Str) -> Text {
+  """
+    {a} is not ranked against {b}. They sound alike, and no melon differs from just one.
+      No thump can show that either is higher.
+    """
+}
+
+test "why doesn't send me after a melon whose sounds already follow" with scenarios {
+  with_game(() => {
+    lines = "ab, ac, de, ad, cd, bc, bd, why a b, ae, be, why b a, quit"
+    expect answers_to_why("--melons 5 --seed 6", lines)
+      == [no_third_melon("A", "B"), no_third_melon("B", "A")]
+  })
+}
+
 test "a hint names a pair, or the melon once it's forced" with scenarios {
   with_game(() => {
     expect play_three("ab\nhint\n").contains(`"I'd try A and C," says the stallholder.`)
