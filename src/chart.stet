@@ -3,7 +3,7 @@ part proofs/chart
 
 import ./ear { Sound, Tolerance, sound_of }
 import ./gaps { Gaps }
-import ./pile { Melon, all_melons, is_middle, notes_above, notes_below }
+import ./pile { Melon, all_melons, can_tell_apart, is_middle, notes_above, notes_below }
 
 pub data Thump { first: Melon, second: Melon, sound: Sound }
 
@@ -50,6 +50,13 @@ pub spec fn Chart.has_every_pair(self) -> Bool {
 
 spec fn is_pair(thump: Thump, a: Int, b: Int) -> Bool {
   (thump.first == a and thump.second == b) or (thump.first == b and thump.second == a)
+}
+
+// In some pile that fits the thumps, a melon sounds different beside `a` than beside `b`.
+pub spec fn Chart.could_tell_apart(self, a: Int, b: Int) -> Bool {
+  any notes: [Int] {
+    @is_fit_by(notes) and can_tell_apart(notes, @tolerance, a, b)
+  }
 }
 
 pub spec fn is_ranked(first: Int, second: Int, rank: Rank) -> Bool {

@@ -48,6 +48,21 @@ pub fn Heard.sound(self, a: Int, b: Int) -> Sound? {
 
 pub fn Heard.melons(self) -> List<Int> { List.filled_by(@size, melon => melon) }
 
+// Whether some melon could yet be heard as too close to one of these two, and not to the other.
+pub fn Heard.could_differ_from_just_one(self, a: Int, b: Int) -> Bool {
+  for third in @melons() {
+    for (alike, unlike) in [(a, b), (b, a)] {
+      if @sound(alike, third) is some(:higher | :lower) { continue }
+      close_call = Thump { first: alike, second: third, sound: :too_close }
+      if Heard(@size, @tolerance, @thumps + [close_call]).sound(unlike, third) != :too_close {
+        return true
+      }
+    }
+  }
+
+  false
+}
+
 pub fn Heard.count_higher(self, melon: Int) -> Int {
   @melons().count(other => @shows(other, melon, 1))
 }

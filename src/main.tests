@@ -325,7 +325,8 @@ test "every phrase comes up in these games, and follows from the thumps" with sc
 
     expected = """
       higher than, at least as high as, level with, no higher than, lower than, not ranked against,
-      at least N above, at most N below, no lower than, PROVED, LUCKY, WRONG,
+      at least N above, at most N below, no lower than, look for a melon, no melon differs,
+      PROVED, LUCKY, WRONG,
       >>, <<, >, <, ~>, ~<, ~+, ~-, >=, <=, =, ~, ., the middle!, too low, too high
       """
     expect phrases == Set.of(expected.split(',').map(phrase => Text(phrase.trim())))

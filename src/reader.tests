@@ -194,10 +194,15 @@ pub fn Reader.read_why(edit self, reply: Str, a: Int, b: Int) {
   if words != "not ranked against" {
     expect advice == ""
   } else if advice == " You haven't thumped that pair." {
-    expect not @heard.thumps.any(thump => thump.is_of(a, b))
+    expect @heard.sound(a, b) is none
+  } else if advice == " They sound alike, so look for a melon that differs from just one." {
+    @phrases.add("look for a melon")
+    expect @heard.sound(a, b) == :too_close and @heard.could_differ_from_just_one(a, b)
   } else {
-    expect advice == " They sound alike, so look for a melon that differs from just one."
-    expect @heard.sound(a, b) == :too_close
+    @phrases.add("no melon differs")
+    expect advice == " They sound alike, and no melon differs from just one."
+    expect lines.remove(0) == "No thump can show that either is higher."
+    expect @heard.sound(a, b) == :too_close and not @heard.could_differ_from_just_one(a, b)
   }
 
   for (high, low) in [(a, b), (b, a)] {

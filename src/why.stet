@@ -1,5 +1,7 @@
 // Explains a ranking in the chart by the shortest chain of thumps that leads to it.
-import ./chart { Chart }
+part proofs/why
+
+import ./chart { Chart, open_sounds_could_tell_apart }
 import ./command { name }
 import ./pile { Melon }
 import ./talk { rank_words }
@@ -63,6 +65,9 @@ fn argument(chart: Chart, high: Melon, low: Melon, gap: Int) -> Text {
 }
 
 pub fn explain(chart: Chart, a: Melon, b: Melon) -> Text {
+  require 0 <= a < chart.size, 0 <= b < chart.size
+  claim result.starts_with("{name(a)} is not") == (chart.rank(a, b) is :unknown)
+
   rank = chart.rank(a, b)
   sound = chart.known_sound(a, b)
   gap = if sound is some(:higher | :lower) { chart.tolerance + 1 } else { 1 }

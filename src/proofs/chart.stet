@@ -66,3 +66,39 @@ spec fn always_sounds(chart: Chart, a: Melon, b: Melon, sound: Sound) -> Bool {
     if chart.is_fit_by(notes) { sound_of(notes[a], notes[b], chart.tolerance) == sound }
   }
 }
+
+// Given notes that fit the thumps, returns others that fit too. Unless the chart rules it out,
+// `high` leads `third` by `gap` in those, and `low` doesn't.
+fn Chart.parted(self, notes: [Int], high: Melon, low: Melon, third: Melon, gap: Int) -> List<Int> {
+  require 0 <= high < @size, 0 <= low < @size, 0 <= third < @size
+  proved require @is_fit_by(notes)
+  claim @is_fit_by(result)
+  claim @leads_by(low, high, 0)
+    or @leads_by(low, third, gap)
+    or @leads_by(third, high, 1 - gap)
+    or result[low] - result[third] < gap <= result[high] - result[third]
+
+  @narrowed(@narrowed(notes, third, high, 1 - gap), low, third, gap)
+}
+
+// If two melons aren't ranked, then a third whose sound beside either is open could tell them
+// apart.
+pub fn open_sounds_could_tell_apart(chart: Chart, notes: [Int], a: Melon, b: Melon) {
+  require 0 <= a < chart.size, 0 <= b < chart.size
+  proved require chart.is_fit_by(notes)
+  claim if chart.rank(a, b) is :unknown and any third in 0..chart.size {
+    chart.known_sound(a, third) is none or chart.known_sound(b, third) is none
+  } {
+    chart.could_tell_apart(a, b)
+  }
+
+  third = chart.melons().first_where(
+    third => chart.known_sound(a, third) is none or chart.known_sound(b, third) is none
+  ) else return
+  _witnesses = [
+    chart.parted(notes, a, b, third, chart.tolerance + 1),
+    chart.parted(notes, a, b, third, -chart.tolerance),
+    chart.parted(notes, b, a, third, chart.tolerance + 1),
+    chart.parted(notes, b, a, third, -chart.tolerance),
+  ]
+}
