@@ -142,6 +142,11 @@ pub fn Chart.known_sound(self, a: Melon, b: Melon) -> Sound? {
   none
 }
 
+// Whether the thumps show how every melon sounds beside this one.
+pub fn Chart.knows_every_sound(self, melon: Melon) -> Bool {
+  @melons().all(other => @known_sound(melon, other) is not none)
+}
+
 // Whether a's note could be above b's, for all that the thumps say.
 fn Chart.may_be_above(self, a: Melon, b: Melon) -> Bool { not @leads_by(b, a, 0) }
 

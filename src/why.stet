@@ -78,6 +78,9 @@ pub fn explain(chart: Chart, a: Melon, b: Melon) -> Text {
     :at_most => argument(chart, b, a, 0)
     :level => argument(chart, a, b, 0) + argument(chart, b, a, 0)
     :unknown if sound is none => " You haven't thumped that pair."
+    :unknown if chart.knows_every_sound(a) and chart.knows_every_sound(b) =>
+      " They sound alike, and no melon differs from just one."
+        + "\n  No thump can show that either is higher."
     :unknown => " They sound alike, so look for a melon that differs from just one."
   }
 }
