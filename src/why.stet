@@ -1,7 +1,7 @@
 // Explains a ranking in the chart by the shortest chain of thumps that leads to it.
 part proofs/why
 
-import ./chart { Chart, open_sounds_could_tell_apart }
+import ./chart { Chart, higher_takes_a_difference, open_sounds_could_tell_apart }
 import ./command { name }
 import ./pile { Melon }
 import ./talk { rank_words }

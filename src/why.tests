@@ -54,3 +54,9 @@ test "the chart ranks a pair just when a true, unbroken chain does" (
     }
   }
 }
+
+test "a pair that why gave up on may turn out to be level, but neither is higher" {
+  (notes, pairs) = ([1, 1, 2, 0], [(0, 1), (0, 2), (0, 3), (1, 2), (1, 3)])
+  expect explain(chart_after(notes, 1, pairs), 0, 1).ends_with("that either is higher.")
+  expect chart_after(notes, 1, pairs + [(2, 3)]).rank(0, 1) == :level
+}

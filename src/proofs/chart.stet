@@ -102,3 +102,14 @@ pub fn open_sounds_could_tell_apart(chart: Chart, notes: [Int], a: Melon, b: Mel
     chart.parted(notes, b, a, third, -chart.tolerance),
   ]
 }
+
+// The chart only has one melon higher than another if some melon tells the two apart.
+pub proof fn higher_takes_a_difference(chart: Chart, notes: [Int], a: Melon, b: Melon) {
+  require 0 <= a < chart.size, 0 <= b < chart.size
+  require chart.is_fit_by(notes)
+  claim if chart.rank(a, b) is :above | :below { can_tell_apart(notes, chart.tolerance, a, b) }
+
+  // Otherwise the pile would sound just the same if the two had the same note.
+  prove can_tell_apart(notes, chart.tolerance, a, b)
+    or chart.is_fit_by(notes.with_item_at(a, notes[b]))
+}

@@ -25,3 +25,31 @@ pub fn sends_only_after_a_possible_melon(
       + "They sound alike, so look for a melon that differs from just one."
   proof_only(is_sent == (is_unranked_close_call(chart, a, b) and chart.could_tell_apart(a, b)))
 }
+
+// The player is told that there's no third melon just when there can't be one. However they then
+// thump the same pile, the `later` chart never has either of the two higher.
+pub fn gives_up_only_for_good(
+  chart: Chart,
+  later: Chart,
+  notes: [Int],
+  a: Melon,
+  b: Melon,
+) -> ProofOnly<Bool> {
+  require 0 <= a < chart.size, 0 <= b < chart.size
+  proved require chart.is_fit_by(notes) and later.is_fit_by(notes)
+  proved require later.tolerance == chart.tolerance
+  claim result
+
+  open_sounds_could_tell_apart(chart, notes, a, b)
+  gives_up = explain(chart, a, b)
+    == "{name(a)} is not ranked against {name(b)}. "
+      + "They sound alike, and no melon differs from just one."
+      + "\n  No thump can show that either is higher."
+
+  prove gives_up == (is_unranked_close_call(chart, a, b) and not chart.could_tell_apart(a, b))
+  proof higher_takes_a_difference(later, notes, a, b)
+  proof_only(
+    gives_up == (is_unranked_close_call(chart, a, b) and not chart.could_tell_apart(a, b))
+      and not (gives_up and later.rank(a, b) is :above | :below)
+  )
+}
