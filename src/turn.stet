@@ -33,6 +33,11 @@ pub fn play_line(edit game: Game, line: [u8]) -> Outcome fails nothing {
   claim before talk.news(_, _, told) { is_true_thump(told, old game, line) }
   claim before talk.heard_again(told) { is_true_thump(told, old game, line) }
 
+  // What's proved of `why` holds for the reply, with the melons in the order typed.
+  claim if command.parse(line, old game.chart.size) returns :why((first, second)) {
+    result == :reply(why.explain(game.chart, first, second))
+  }
+
   // The game ends just when the player says so, and with the melon that they named.
   claim (result is :quit) == (command.parse(line, old game.chart.size) returns :quit)
   claim every melon: Melon {
