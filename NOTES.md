@@ -15,6 +15,10 @@ None.
 7. `why` tells me to look for a third melon only if, for all I've heard, there could be one that
    differs from just one of the two.
 8. When `why` says that no thump can show that either is higher, none ever does.
+9. The thumps kept for a settled melon force the first line of `why A` by themselves, and wouldn't if
+   any one were left out.
+10. Each chain is made of thumps that were really heard, and shows what its line says.
+11. The stallholder's finishing thumps never change my grade or my count.
 
 ## Other rules
 - The tolerance is announced. The chart reasons with it, and with the fact that notes are whole numbers.
@@ -34,6 +38,25 @@ None.
   soon as the chart knows how every other melon sounds beside each of the two. Until then it says to
   look for one, whatever the hidden notes are. A sound is known if it was thumped, or follows from
   other thumps.
+- `why A` refuses a bad letter as `pick` does.
+- For a settled melon, `why A` thins the counted thumps from newest to oldest. It drops each if the
+  first line still follows without it and those already dropped. Some other set may be smaller.
+- Its other lines say what the kept thumps alone show, so they may say "is no higher" or "is no lower"
+  where the whole chart rules out a tie.
+- For the middle melon, every other gets a line: the lower side, then the higher side, each
+  alphabetically. A melon that's too low lists only those shown to be higher, and one that's too high
+  only those shown to be lower.
+- A line's chain is what's left when the kept thumps are thinned the same way, for that line alone. So
+  it may be longer than the chain that `why A B` gives.
+- For an unsettled melon, `why A` names every melon that it could be lower than, and then every one
+  that it could be higher than. Each line is printed only if they're more than half the pile.
+- After the stallholder's count comes what `why` would have said of my pick. A proved pick then gets
+  the thumps that were dropped, if any.
+- After a lucky or wrong pick, the stallholder carries on from my chart by her own hints, until she'd
+  say to pick. Her thumps are listed, if any. Then comes `why` for the real middle melon, with her
+  thumps counted after mine.
+- Listed pairs go in the order thumped, twenty to a row, in capitals, each with its letters as first
+  typed or hinted.
 - The chart, `why`, hints and mistyped lines are free, and don't affect the grade.
 - Only a proved pick can match or beat the stallholder. Her count is for the same pile, played from
   the start by her own hints. It isn't the fewest possible.
