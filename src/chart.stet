@@ -148,7 +148,7 @@ pub fn Chart.knows_every_sound(self, melon: Melon) -> Bool {
 }
 
 // Whether a's note could be above b's, for all that the thumps say.
-fn Chart.may_be_above(self, a: Melon, b: Melon) -> Bool { not @leads_by(b, a, 0) }
+pub fn Chart.may_be_above(self, a: Melon, b: Melon) -> Bool { not @leads_by(b, a, 0) }
 
 // Whether this melon has the middle note in every pile that fits the thumps.
 pub fn Chart.forces_middle(self, melon: Melon) -> Bool {

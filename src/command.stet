@@ -1,7 +1,15 @@
 // The lines that a player can type.
 import ./pile { Melon, Pair }
 
-pub type Command = thump(Pair) | why(Pair) | pick(Melon) | chart | hint | help | quit
+pub type Command =
+  | thump(Pair)
+  | why(Pair)
+  | why_melon(Melon)
+  | pick(Melon)
+  | chart
+  | hint
+  | help
+  | quit
 
 pub type Mistake = not_understood | no_such_melon(Melon) | same_melon
 
@@ -36,7 +44,7 @@ pub fn parse(line: [u8], size: Int) -> Command {
     0 <= a < size and 0 <= b < size and a != b
   }
 
-  claim if succeeds and result is :pick(melon) { 0 <= melon < size }
+  claim if succeeds and result is :pick(melon) | :why_melon(melon) { 0 <= melon < size }
 
   text = (line.utf8() else fail Mistake.not_understood).lower_ascii()
   words = text.words().list()
@@ -46,6 +54,7 @@ pub fn parse(line: [u8], size: Int) -> Command {
     ["hint"] => :hint
     ["quit"] => :quit
     ["pick", word] => :pick(parse_melon(word, size))
+    ["why", word] if word.size == 1 => :why_melon(parse_melon(word, size))
     ["why", ..] => :why(parse_pair(words[1..], size))
     ["thump", ..] => :thump(parse_pair(words[1..], size))
     else => :thump(parse_pair(words, size))
@@ -61,8 +70,16 @@ test "a line that isn't a command is refused, and so a pick is never guessed at"
   expect parse(line, 3) fails :not_understood
 }
 
+test "why refuses a bad letter as pick does" {
+  verb = each("pick", "why")
+  expect parse("{verb} d", 3) fails :no_such_melon(3)
+  expect parse("{verb} {each("", "1", "é", "abc")}", 3) fails :not_understood
+}
+
 expect parse(" ", 3) == :chart
 expect parse("why c a", 3) == :why((2, 0))
+expect parse("why ca", 3) == :why((2, 0))
+expect parse("WHY  C", 3) == :why_melon(2)
 expect parse("PICK c", 3) == :pick(2)
 expect parse("pick d", 3) fails :no_such_melon(3)
 expect parse("a z", 25) fails :no_such_melon(25)

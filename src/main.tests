@@ -233,6 +233,33 @@ test "a pair is explained once it's ranked, though all its sounds are known" wit
   })
 }
 
+test "why says on which sides an unsettled melon could have most of the pile" with scenarios {
+  with_game(() => {
+    lines = "ab, cd, ef, ac, why c, ce, bg, ag, ad, why c"
+    expect answers_to_why("--seed 7", lines) == [
+      """
+        Your thumps don't settle C.
+          C could be lower than A, D, E, F and G.
+          C could be higher than A, B, D, E, F and G.
+        """,
+      """
+        Your thumps don't settle C.
+          C could be higher than A, B, E, F and G.
+        """,
+    ]
+
+    expect answers_to_why("--melons 5 --tolerance 0 --seed 7", "ab, ac, why a")
+      == ["Your thumps don't settle A.\n  A could be lower than C, D and E."]
+  })
+}
+
+test "why says whether a settled melon is out, or the middle one" with scenarios {
+  with_game(() => {
+    expect answers_to_why("--melons 3 --seed 1", "ab, ac, bc, why a, why b, why c")
+      == ["A must have the middle note.", "B is too high.", "C is too low."]
+  })
+}
+
 test "a hint names a pair, or the melon once it's forced" with scenarios {
   with_game(() => {
     expect play_three("ab\nhint\n").contains(`"I'd try A and C," says the stallholder.`)
@@ -248,7 +275,7 @@ test "leaving keeps the notes hidden" with scenarios {
 test "piles that sound the same are told apart by nothing before the end" with scenarios {
   tolerance = each(0, 1, 3)
   pairs = each<List<(Melon, Melon)>>([], [(0, 1), (1, 2), (1, 0), (2, 3)])
-  free_lines = "help\nchart\nhint\nwhy a c\nwhy e b\na a\npick z\nmelon\n"
+  free_lines = "help\nchart\nhint\nwhy a c\nwhy e b\nwhy a\nwhy c\na a\npick z\nmelon\n"
   thumps = pairs.map(((a, b)) => "{name(a)} {name(b)}\n{free_lines}")
   input = free_lines + thumps.join("")
   with_game(() => {

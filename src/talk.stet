@@ -9,6 +9,7 @@ pub const help = """
     A B       thump two melons (AB will do)
     chart     show all that follows from your thumps (or just press Enter)
     why A B   show the thumps that rank two melons
+    why A     show why a melon is out, or must be the middle one
     hint      ask the stallholder what she'd do next
     pick A    choose the middle melon, and end the game
     help      show these commands
@@ -54,7 +55,7 @@ fn heard(thump: Thump) -> Text {
 pub fn heard_again(thump: Thump) -> Text { "{heard(thump)} You'd heard that, so it's free." }
 
 // Words such as "A, B and C".
-fn list_names(melons: [Melon]) -> Text {
+pub fn list_names(melons: [Melon]) -> Text {
   [.., last] = melons else panic("there's no melon to name")
   if melons.size == 1 { return name(last) }
   "{melons[..melons.size - 1].map(melon => name(melon)).join(", ")} and {name(last)}"

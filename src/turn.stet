@@ -51,6 +51,7 @@ pub fn play_line(edit game: Game, line: [u8]) -> Outcome fails nothing {
   match typed {
     :thump((first, second)) => :reply(thump(edit game, first, second))
     :why((first, second)) => :reply(why.explain(game.chart, first, second))
+    :why_melon(melon) => :reply(why.explain_melon(game.chart, melon))
     :chart => :reply(grid.draw(game.chart))
     :hint => :reply(talk.hint(stallholder.advise(game.chart)))
     :help => :reply(talk.help)

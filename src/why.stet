@@ -1,10 +1,10 @@
-// Explains a ranking in the chart by the shortest chain of thumps that leads to it.
+// Explains a ranking in the chart, or a melon's standing, by the chains of thumps that lead to it.
 part proofs/why
 
 import ./chart { Chart, higher_takes_a_difference, open_sounds_could_tell_apart }
 import ./command { name }
 import ./pile { Melon }
-import ./talk { rank_words }
+import ./talk { list_names, rank_words }
 
 // One thump, read as "the note of `from` minus the note of `to` is at least `gap`".
 data Link { from: Melon, to: Melon, gap: Int, thump_number: Int }
@@ -82,5 +82,30 @@ pub fn explain(chart: Chart, a: Melon, b: Melon) -> Text {
       " They sound alike, and no melon differs from just one."
         + "\n  No thump can show that either is higher."
     :unknown => " They sound alike, so look for a melon that differs from just one."
+  }
+}
+
+// Says on which sides the melon could still have more than half the pile.
+fn doubts(chart: Chart, melon: Melon) -> Text {
+  higher = chart.melons().filter(other => chart.may_be_above(other, melon))
+  lower = chart.melons().filter(other => chart.may_be_above(melon, other))
+  var text = ""
+  for (words, others) in [("lower", higher), ("higher", lower)] {
+    if others.size > chart.size / 2 {
+      text.add("\n  {name(melon)} could be {words} than {list_names(others)}.")
+    }
+  }
+
+  text
+}
+
+pub fn explain_melon(chart: Chart, melon: Melon) -> Text {
+  require 0 <= melon < chart.size
+
+  match chart.standing(melon) {
+    :middle => "{name(melon)} must have the middle note."
+    :too_low => "{name(melon)} is too low."
+    :too_high => "{name(melon)} is too high."
+    :possible => "Your thumps don't settle {name(melon)}." + doubts(chart, melon)
   }
 }
