@@ -106,6 +106,16 @@ pub fn Chart.record(edit self, thump: Thump) {
   @thumps.push(thump)
 }
 
+// The chart as it would be if this thump had never been made.
+pub fn Chart.without(self, left_out: Thump) -> Chart {
+  var chart = Chart(@size, @tolerance)
+  for thump in @thumps {
+    if thump != left_out { chart.record(thump) }
+  }
+
+  chart
+}
+
 // Whether the thumps show that a's note minus b's is at least `gap`.
 fn Chart.leads_by(self, a: Melon, b: Melon, gap: Int) -> Bool {
   @gaps.least(a, b) is some(least) and least >= gap

@@ -255,8 +255,20 @@ test "why says on which sides an unsettled melon could have most of the pile" wi
 
 test "why says whether a settled melon is out, or the middle one" with scenarios {
   with_game(() => {
-    expect answers_to_why("--melons 3 --seed 1", "ab, ac, bc, why a, why b, why c")
-      == ["A must have the middle note.", "B is too high.", "C is too low."]
+    expect answers_to_why("--melons 3 --seed 1", "ab, ac, bc, cb, why a, WHY  B, why c") == [
+      """
+        A must have the middle note.
+          That takes 3 of the 3 thumps.
+        """,
+      """
+        B is too high.
+          That takes 2 of the 3 thumps.
+        """,
+      """
+        C is too low.
+          That takes 2 of the 3 thumps.
+        """,
+    ]
   })
 }
 

@@ -3,6 +3,7 @@ part proofs/why
 
 import ./chart { Chart, higher_takes_a_difference, open_sounds_could_tell_apart }
 import ./command { name }
+import ./fact { settled, thinned }
 import ./pile { Melon }
 import ./talk { list_names, rank_words }
 
@@ -102,10 +103,14 @@ fn doubts(chart: Chart, melon: Melon) -> Text {
 pub fn explain_melon(chart: Chart, melon: Melon) -> Text {
   require 0 <= melon < chart.size
 
-  match chart.standing(melon) {
-    :middle => "{name(melon)} must have the middle note."
-    :too_low => "{name(melon)} is too low."
-    :too_high => "{name(melon)} is too high."
-    :possible => "Your thumps don't settle {name(melon)}." + doubts(chart, melon)
+  fact = settled(chart, melon)
+    else return "Your thumps don't settle {name(melon)}." + doubts(chart, melon)
+  heading = match fact {
+    :middle(_) => "{name(melon)} must have the middle note."
+    :too_low(_) => "{name(melon)} is too low."
+    :too_high(_) => "{name(melon)} is too high."
   }
+
+  kept = thinned(chart, fact)
+  "{heading}\n  That takes {kept.thumps.size} of the {chart.thumps.size} thumps."
 }
