@@ -117,7 +117,7 @@ pub fn Chart.without(self, left_out: Thump) -> Chart {
 }
 
 // Whether the thumps show that a's note minus b's is at least `gap`.
-fn Chart.leads_by(self, a: Melon, b: Melon, gap: Int) -> Bool {
+pub fn Chart.leads_by(self, a: Melon, b: Melon, gap: Int) -> Bool {
   @gaps.least(a, b) is some(least) and least >= gap
 }
 

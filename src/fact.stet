@@ -2,23 +2,18 @@
 import ./chart { Chart }
 import ./pile { Melon }
 
-pub type Fact = middle(Melon) | too_low(Melon) | too_high(Melon)
-
-// What the chart has settled about this melon, if anything.
-pub fn settled(chart: Chart, melon: Melon) -> Fact? {
-  match chart.standing(melon) {
-    :middle => :middle(melon)
-    :too_low => :too_low(melon)
-    :too_high => :too_high(melon)
-    :possible => none
-  }
-}
+pub type Fact =
+  | middle(Melon)
+  | too_low(Melon)
+  | too_high(Melon)
+  | leads(high: Melon, low: Melon, gap: Int)  // The note of high minus that of low is at least gap.
 
 fn shows(chart: Chart, fact: Fact) -> Bool {
   match fact {
     :middle(melon) => chart.standing(melon) is :middle
     :too_low(melon) => chart.standing(melon) is :too_low
     :too_high(melon) => chart.standing(melon) is :too_high
+    :leads(high, low, gap) => chart.leads_by(high, low, gap)
   }
 }
 

@@ -22,6 +22,7 @@ fn is_forced_by(thumps: [Thump], tolerance: Int, fact: Fact) -> Bool {
       :middle(melon) => notes[melon] == middle_note
       :too_low(melon) => notes[melon] < middle_note
       :too_high(melon) => notes[melon] > middle_note
+      :leads(high, low, gap) => notes[high] - notes[low] >= gap
     }
   })
 }
@@ -45,7 +46,13 @@ test "the kept thumps force a standing in all the piles that fit, and none can b
   }
 
   chart = chart_after(deal(5, tolerance, seed).notes, tolerance, pairs)
-  fact = settled(chart, melon) else panic("every pair was thumped, and yet a melon isn't settled")
+  fact: Fact = match chart.standing(melon) {
+    :middle => :middle(melon)
+    :too_low => :too_low(melon)
+    :too_high => :too_high(melon)
+    :possible => panic("every pair was thumped, and yet a melon isn't settled")
+  }
+
   kept = thinned(chart, fact).thumps
   expect kept == chart.thumps.filter(thump => kept.has(thump))
   expect is_forced_by(kept, tolerance, fact)

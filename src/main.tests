@@ -258,15 +258,131 @@ test "why says whether a settled melon is out, or the middle one" with scenarios
     expect answers_to_why("--melons 3 --seed 1", "ab, ac, bc, cb, why a, WHY  B, why c") == [
       """
         A must have the middle note.
+          C is lower: A ~ B >> C
+          B is higher: B >> C ~ A
           That takes 3 of the 3 thumps.
         """,
       """
         B is too high.
+          A is lower: B >> C ~ A
+          C is lower: B >> C
           That takes 2 of the 3 thumps.
         """,
       """
         C is too low.
+          A is higher: A ~ B >> C
+          B is higher: B >> C
           That takes 2 of the 3 thumps.
+        """,
+    ]
+  })
+}
+
+test "why's chains use only the kept thumps, even where a later one is more direct" with scenarios {
+  with_game(() => {
+    lines = "ab, cd, ef, ac, ce, bg, why g, ag, ad, ae, af, why c, bd, why d, why b"
+    expect answers_to_why("--seed 7", lines) == [
+      """
+        G is too low.
+          A is higher: A >> B >> G
+          B is higher: B >> G
+          C is higher: C ~ A >> B >> G
+          D is higher: D ~ C ~ A >> B >> G
+          That takes 4 of the 6 thumps.
+        """,
+      """
+        C must have the middle note.
+          A is lower: C ~ D >> A
+          B is lower: C ~ A >> B
+          G is lower: C ~ A >> B >> G
+          D is higher: D >> A ~ C
+          E is higher: E >> A ~ C
+          F is higher: F >> A ~ C
+          That takes 7 of the 10 thumps.
+        """,
+      """
+        D is too high.
+          A is lower: D >> A
+          B is lower: D >> A >> B
+          C is lower: D >> A ~ C
+          G is lower: D >> A >> B >> G
+          That takes 4 of the 11 thumps.
+        """,
+      """
+        B is too low.
+          A is higher: A >> B
+          C is higher: C ~ D >> A >> B
+          D is higher: D >> A >> B
+          E is higher: E ~ C ~ D >> A >> B
+          That takes 4 of the 11 thumps.
+        """,
+    ]
+  })
+}
+
+test "a melon that's out lists only those that the kept thumps put on the far side" with scenarios {
+  with_game(() => {
+    lines = "eb, de, c b, ce, ae, dc, cd, ab, ac, bd, ad, why b"
+    expect answers_to_why("--melons 5 --tolerance 1 --seed 0", lines) == [
+      """
+        B is too high.
+          A is lower: B >> D ~ A
+          C is lower: B >> C
+          D is lower: B >> D
+          That takes 3 of the 10 thumps.
+        """,
+    ]
+  })
+}
+
+test "why says where the kept thumps leave room for a tie" with scenarios {
+  with_game(() => {
+    lines = "ad, ab, be, ce, de, why e, why a"
+    expect answers_to_why("--melons 5 --tolerance 1 --seed 0", lines) == [
+      """
+        E is too high.
+          A is lower: E >> D ~ A
+          C is lower: E >> C
+          D is lower: E >> D
+          That takes 3 of the 5 thumps.
+        """,
+      """
+        A must have the middle note.
+          C is no higher: A ~ B ~ E >> C
+          D is no higher: A ~ B ~ E >> D
+          B is no lower: B ~ E >> D ~ A
+          E is higher: E >> D ~ A
+          That takes 5 of the 5 thumps.
+        """,
+    ]
+  })
+}
+
+test "with a perfect ear, a chain can pass through level melons" with scenarios {
+  with_game(() => {
+    lines = "ab, ac, cd, de, why a, why c, why e"
+    expect answers_to_why("--melons 5 --tolerance 0 --seed 7", lines) == [
+      """
+        A is too low.
+          C is higher: C >> A
+          D is higher: D >> C >> A
+          E is higher: E ~ D >> C >> A
+          That takes 3 of the 4 thumps.
+        """,
+      """
+        C must have the middle note.
+          A is lower: C >> A
+          B is lower: C >> A ~ B
+          D is higher: D >> C
+          E is higher: E ~ D >> C
+          That takes 4 of the 4 thumps.
+        """,
+      """
+        E is too high.
+          A is lower: E ~ D >> C >> A
+          B is lower: E ~ D >> C >> A ~ B
+          C is lower: E ~ D >> C
+          That takes 4 of the 4 thumps.
         """,
     ]
   })

@@ -1,9 +1,9 @@
 // Explains a ranking in the chart, or a melon's standing, by the chains of thumps that lead to it.
 part proofs/why
 
-import ./chart { Chart, higher_takes_a_difference, open_sounds_could_tell_apart }
+import ./chart { Chart, Rank, higher_takes_a_difference, open_sounds_could_tell_apart }
 import ./command { name }
-import ./fact { settled, thinned }
+import ./fact { Fact, thinned }
 import ./pile { Melon }
 import ./talk { list_names, rank_words }
 
@@ -100,17 +100,57 @@ fn doubts(chart: Chart, melon: Melon) -> Text {
   text
 }
 
+// The thumps that are left when the chart is thinned for this lead alone, from its higher end. None
+// of them can be spared, so the shortest chain among them has them all.
+fn thinned_chain(chart: Chart, high: Melon, low: Melon, gap: Int) -> List<Link> {
+  shortest_chain(thinned(chart, :leads(high, low, gap)), high, low, gap)
+    else panic("a ranking has no chain of thumps")
+}
+
+// Words such as "C ~ D >> A".
+fn chain_words(chart: Chart, high: Melon, low: Melon, gap: Int) -> Text {
+  var text = Text(name(high))
+  for link in thinned_chain(chart, high, low, gap) {
+    text.add(" {if link.gap > 0 { ">>" } else { "~" }} {name(link.to)}")
+  }
+
+  text
+}
+
+// Says how `other` stands to the melon that's being explained.
+fn chain_line(kept: Chart, other: Melon, melon: Melon) -> Text {
+  match kept.rank(other, melon) {
+    :below => "{name(other)} is lower: {chain_words(kept, melon, other, 1)}"
+    :at_most => "{name(other)} is no higher: {chain_words(kept, melon, other, 0)}"
+    :above => "{name(other)} is higher: {chain_words(kept, other, melon, 1)}"
+    :at_least => "{name(other)} is no lower: {chain_words(kept, other, melon, 0)}"
+    :level | :unknown => panic("a melon that's on neither side has no line")
+  }
+}
+
+// Thins the chart for a fact about a melon. Each side in turn gets a line for every melon that the
+// kept thumps give one of its ranks.
+fn grounds(chart: Chart, fact: Fact, melon: Melon, sides: [List<Rank>]) -> Text {
+  kept = thinned(chart, fact)
+  var text = ""
+  for ranks in sides {
+    for other in kept.melons() {
+      if ranks.has(kept.rank(other, melon)) { text.add("\n  {chain_line(kept, other, melon)}") }
+    }
+  }
+
+  "{text}\n  That takes {kept.thumps.size} of the {chart.thumps.size} thumps."
+}
+
 pub fn explain_melon(chart: Chart, melon: Melon) -> Text {
   require 0 <= melon < chart.size
 
-  fact = settled(chart, melon)
-    else return "Your thumps don't settle {name(melon)}." + doubts(chart, melon)
-  heading = match fact {
-    :middle(_) => "{name(melon)} must have the middle note."
-    :too_low(_) => "{name(melon)} is too low."
-    :too_high(_) => "{name(melon)} is too high."
+  match chart.standing(melon) {
+    // No melon shares the middle one's note, so each of the others is on just one side.
+    :middle => "{name(melon)} must have the middle note."
+      + grounds(chart, :middle(melon), melon, [[:below, :at_most], [:above, :at_least]])
+    :too_low => "{name(melon)} is too low." + grounds(chart, :too_low(melon), melon, [[:above]])
+    :too_high => "{name(melon)} is too high." + grounds(chart, :too_high(melon), melon, [[:below]])
+    :possible => "Your thumps don't settle {name(melon)}." + doubts(chart, melon)
   }
-
-  kept = thinned(chart, fact)
-  "{heading}\n  That takes {kept.thumps.size} of the {chart.thumps.size} thumps."
 }
