@@ -81,6 +81,17 @@ pub fn Heard.forces(self, melon: Int) -> Bool {
     and 2 * @melons().count(other => @shows(melon, other, 0)) > @size
 }
 
+// From the newest thump to the oldest, drops each if something still follows without it and those
+// already dropped.
+pub fn Heard.thinned(self, follows: fn(Heard) -> Bool) -> Heard {
+  var kept = List<Thump>()
+  for at, thump in reverse @thumps {
+    if not follows(Heard(@size, @tolerance, @thumps[..at] + kept)) { kept.insert(0, thump) }
+  }
+
+  Heard(@size, @tolerance, kept)
+}
+
 type SmallNote = Int where 0 <= it <= 6
 type OneOfFour = Int where 0 <= it <= 3
 

@@ -474,12 +474,13 @@ test "options out of range are refused" with scenarios {
   })
 }
 
-type Move = thump(Melon, Melon) | why(Melon, Melon) | chart | hint
+type Move = thump(Melon, Melon) | why(Melon, Melon) | why_melon(Melon) | chart | hint
 
 fn line_for(move: Move) -> Text {
   match move {
     :thump(a, b) => "{letter(a)} {letter(b)}\n"
     :why(a, b) => "why {letter(a)} {letter(b)}\n"
+    :why_melon(melon) => "why {letter(melon)}\n"
     :chart => "chart\n"
     :hint => "hint\n"
   }
@@ -509,6 +510,7 @@ fn play_and_read(options: Options, moves: [Move], pick: Melon) -> Set<Text> {
     match move {
       :thump(a, b) => reader.read_thump(next_paragraph(edit rest), a, b)
       :why(a, b) => reader.read_why(next_paragraph(edit rest), a, b)
+      :why_melon(melon) => reader.read_why_melon(next_paragraph(edit rest), melon)
       :chart => reader.read_chart(next_paragraph(edit rest), next_paragraph(edit rest))
       :hint => reader.read_hint(next_paragraph(edit rest))
     }
@@ -532,7 +534,7 @@ fn random_moves(size: PileSize, thumps: Int, seed: u64) -> List<Move> {
   var rng = random.new(seed), moves = List<Move>()
   for _ in 0..thumps {
     (first, second) = random_pair(edit rng, size)
-    moves.extend([:thump(first, second), :chart, :hint])
+    moves.extend([:thump(first, second), :chart, :hint, :why_melon(first)])
     for _ in 0..4 {
       (a, b) = random_pair(edit rng, size)
       moves.push(:why(a, b))
@@ -555,6 +557,8 @@ test "every phrase comes up in these games, and follows from the thumps" with sc
     expected = """
       higher than, at least as high as, level with, no higher than, lower than, not ranked against,
       at least N above, at most N below, no lower than, look for a melon, no melon differs,
+      must have the middle note., is too low., is too high., could be lower, could be higher,
+      is lower, is no higher, is higher, is no lower,
       PROVED, LUCKY, WRONG,
       >>, <<, >, <, ~>, ~<, ~+, ~-, >=, <=, =, ~, ., the middle!, too low, too high
       """

@@ -214,6 +214,93 @@ pub fn Reader.read_why(edit self, reply: Str, a: Int, b: Int) {
   expect lines.is_empty()
 }
 
+// Reads "C ~ D >> A", which has to show the goal by just the thumps that thinning leaves.
+fn read_chain(kept: Heard, chain: Str, goal: Bound) {
+  words = chain.split(' ').list()
+  var at = melon_named(words[0]), gap = 0, used = List<Thump>()
+  expect at == goal.high
+  for step in words[1..].chunks(2) {
+    next = melon_named(step[1])
+    thump = kept.thumps.first_where(t => t.is_of(at, next)) else panic("{chain} wasn't all heard")
+    sound = Heard(kept.size, kept.tolerance, [thump]).sound(at, next)
+    expect (step[0] == ">>" and sound == :higher) or (step[0] == "~" and sound == :too_close)
+    gap += if step[0] == ">>" { kept.tolerance + 1 } else { -kept.tolerance }
+    used.push(thump)
+    at = next
+  }
+
+  expect at == goal.low and gap >= goal.gap
+  left = kept.thinned(heard => heard.shows(goal.high, goal.low, goal.gap)).thumps
+  expect used.size == left.size and left.all(thump => used.has(thump))
+}
+
+// Reads "A is lower: C ~ D >> A", which has to say all that the kept thumps show of that pair.
+// Returns the melon that it's about.
+fn Reader.read_chain_line(edit self, kept: Heard, line: Str, melon: Int) -> Int {
+  some([subject, words, chain]) = blanks(line, "* is *: *") else panic("can't read {line}")
+  @phrases.add("is {words}")
+  other = melon_named(subject)
+  goal = match words {
+    "lower" => Bound { high: melon, low: other, gap: 1 }
+    "no higher" => Bound { high: melon, low: other, gap: 0 }
+    "higher" => Bound { high: other, low: melon, gap: 1 }
+    "no lower" => Bound { high: other, low: melon, gap: 0 }
+    else => panic("can't read {line}")
+  }
+
+  expect kept.shows(goal.high, goal.low, 1) == (goal.gap == 1)
+  read_chain(kept, chain, goal)
+  other
+}
+
+fn Reader.read_doubts(edit self, lines: [Str], melon: Int) {
+  expect not @heard.forces(melon) and not @heard.rules_out(melon)
+  sides = [
+    ("lower", @heard.melons().filter(other => not @heard.shows(melon, other, 0))),
+    ("higher", @heard.melons().filter(other => not @heard.shows(other, melon, 0))),
+  ].filter(((_, others)) => 2 * others.size > @heard.size)
+  expect lines.size == sides.size and not lines.is_empty()
+  for at, (words, others) in sides {
+    @phrases.add("could be {words}")
+    some([names]) = blanks(lines[at], "{letter(melon)} could be {words} than *.")
+      else panic("can't read {lines[at]}")
+    expect melons_named(names) == others
+  }
+}
+
+fn first_line_follows(heard: Heard, line: Str, melon: Int) -> Bool {
+  match line.trim_prefix(letter(melon)) {
+    " must have the middle note." => heard.forces(melon)
+    " is too low." => 2 * heard.count_higher(melon) > heard.size
+    " is too high." => 2 * heard.count_lower(melon) > heard.size
+    else => panic("can't read {line}")
+  }
+}
+
+pub fn Reader.read_why_melon(edit self, reply: Str, melon: Int) {
+  lines = reply.split_text("\n  ").list()
+  if lines[0] == "Your thumps don't settle {letter(melon)}." {
+    @read_doubts(lines[1..], melon)
+    return
+  }
+
+  @phrases.add(lines[0][2..])
+  expect first_line_follows(@heard, lines[0], melon)
+  kept = @heard.thinned(heard => first_line_follows(heard, lines[0], melon))
+  expect lines.last() == "That takes {kept.thumps.size} of the {@heard.thumps.size} thumps."
+
+  listed = lines[1..lines.size - 1].map(line => @read_chain_line(kept, line, melon))
+  others = kept.melons().filter(other => other != melon)
+  expect listed
+    == if lines[0].ends_with("low.") {
+      others.filter(other => kept.shows(other, melon, 1))
+    } else if lines[0].ends_with("high.") {
+      others.filter(other => kept.shows(melon, other, 1))
+    } else {
+      others.sorted_by(other => kept.shows(other, melon, 0))
+    }
+}
+
 // What a mark in the grid says of the row's melon beside the column's: their ranking, the sound
 // that they must make if it names one, and its entry in the key.
 fn mark_meaning(symbol: Str) -> (Str, Sound?, Str) {
