@@ -2,6 +2,7 @@ import cli
 import io
 import system
 import ./chart { Chart }
+import ./debrief
 import ./game { Game }
 import ./stallholder
 import ./talk
@@ -70,7 +71,7 @@ fn play(edit game: Game) -> Melon? uses Stdin, Console {
   none
 }
 
-// Grades the pick, if there is one, and says how to get the same pile again.
+// Grades the pick and shows the proof, if there is a pick, and says how to get the same pile again.
 fn finish(take game: Game, pick: Melon?, options: Options, seed: u64) {
   claim before Game.pick(graded, melon) { identical(graded, old game) and pick == melon }
   claim before talk.verdict(ending) { last Game.pick returned graded and identical(ending, graded) }
@@ -81,6 +82,7 @@ fn finish(take game: Game, pick: Melon?, options: Options, seed: u64) {
     ending = game.pick(melon)
     say(talk.verdict(ending))
     say(talk.contest(ending, stallholder.thumps_needed(ending.pile)))
+    say(debrief.paragraphs(ending))
   } else {
     say("You leave without a melon.")
   }

@@ -1,6 +1,7 @@
 // These tests run the real main on a simulated machine.
 import random
 import server/scenarios { run_command }
+import ./chart { Thump }
 import ./command { name }
 import ./ear { Sound }
 import ./model { model_sound }
@@ -34,6 +35,11 @@ test "a proved pick" with scenarios {
         C 110  [A 112]  B 115
 
       The stallholder proves this pile in 3 thumps. It's a draw, and she tips her hat.
+
+      A must have the middle note.
+        C is lower: A ~ B >> C
+        B is higher: B >> C ~ A
+        That takes 3 of the 3 thumps.
       """
   })
 }
@@ -50,6 +56,10 @@ test "a lucky pick is shown notes that would have made it wrong" with scenarios 
         [A 109]  C 110  B 115
 
       The stallholder proves this pile in 3 thumps. She never guesses.
+
+      Your thumps don't settle A.
+        A could be lower than B and C.
+        A could be higher than B and C.
       """
   })
 }
@@ -62,6 +72,10 @@ test "a wrong pick is final" with scenarios {
         C 110  A 112  [B 115]
 
       The stallholder proves this pile in 3 thumps. She never guesses.
+
+      Your thumps don't settle B.
+        B could be lower than A and C.
+        B could be higher than A and C.
       """
   })
 }
@@ -388,6 +402,55 @@ test "with a perfect ear, a chain can pass through level melons" with scenarios 
   })
 }
 
+// Types these lines, which have commas between them, and returns what's printed from the
+// stallholder's count up to the last line.
+fn after_the_verdict(arguments: Str, lines: Str) -> Text {
+  run = run_command(arguments, input: lines.replace(", ", "\n"))
+  expect run.exit_code == 0 and run.stderr == ""
+  at = run.stdout.find_bytes("The stallholder proves") else panic("there was no count")
+  run.stdout[at..].strip_suffix("\n\nThis pile again: {arguments}\n") else panic("no last line")
+}
+
+test "a proved pick is shown its proof, and the thumps that it didn't need" with scenarios {
+  with_game(() => {
+    lines = "ab, cd, ef, ac, ce, bg, ag, ad, ae, af, bd, pick c"
+    expect after_the_verdict("--melons 7 --tolerance 3 --seed 7", lines) == """
+      The stallholder proves this pile in 12 thumps. You beat her by 1, and the melon is on the house!
+
+      C must have the middle note.
+        A is lower: C ~ D >> A
+        B is lower: C ~ A >> B
+        G is lower: C ~ A >> B >> G
+        D is higher: D >> A ~ C
+        E is higher: E >> A ~ C
+        F is higher: F >> A ~ C
+        That takes 7 of the 11 thumps.
+
+      This proof didn't need:
+        EF CE AG BD
+      """
+  })
+}
+
+test "spare pairs are listed once, as first typed, even if they ruled out a tie" with scenarios {
+  with_game(() => {
+    lines = "eb, de, c b, ce, ae, dc, cd, ab, ac, bd, ad, pick a"
+    expect after_the_verdict("--melons 5 --tolerance 1 --seed 0", lines) == """
+      The stallholder proves this pile in 5 thumps. She wins by 5, but it's a fine melon.
+
+      A must have the middle note.
+        C is no higher: A ~ E ~ B >> C
+        D is lower: A ~ E >> D
+        B is no lower: B ~ E >> D ~ A
+        E is higher: E >> D ~ A
+        That takes 5 of the 10 thumps.
+
+      This proof didn't need:
+        CE DC AB AC BD
+      """
+  })
+}
+
 test "a hint names a pair, or the melon once it's forced" with scenarios {
   with_game(() => {
     expect play_three("ab\nhint\n").contains(`"I'd try A and C," says the stallholder.`)
@@ -493,6 +556,18 @@ fn next_paragraph(edit text: Text) -> Text {
   paragraph
 }
 
+// If there are any thumps, the next paragraph has to list their pairs.
+fn expect_pairs(edit text: Text, heading: Str, thumps: [Thump]) {
+  if thumps.is_empty() { return }
+  var expected = Text(heading)
+  for at, thump in thumps {
+    expected.add(if at % 20 == 0 { "\n  " } else { " " })
+    expected.add(letter(thump.first) + letter(thump.second))
+  }
+
+  expect next_paragraph(edit text) == expected
+}
+
 // Plays a whole game, and has a Reader check all that it prints. Returns the phrases that it read.
 fn play_and_read(options: Options, moves: [Move], pick: Melon) -> Set<Text> {
   seed = options.seed else panic("the test's pile has no seed")
@@ -520,6 +595,13 @@ fn play_and_read(options: Options, moves: [Move], pick: Melon) -> Set<Text> {
   expect reader.read_verdict(next_paragraph(edit rest), pick) == pile.notes
   expect next_paragraph(edit rest)
     .starts_with("The stallholder proves this pile in {stallholder.thumps_needed(pile)} ")
+  reader.read_why_melon(next_paragraph(edit rest), pick)
+  if reader.heard.forces(pick) {
+    kept = reader.heard.thinned(heard => heard.forces(pick)).thumps
+    dropped = reader.heard.thumps.filter(thump => not kept.has(thump))
+    expect_pairs(edit rest, "This proof didn't need:", dropped)
+  }
+
   expect rest == "This pile again: {arguments}\n"
   reader.phrases
 }

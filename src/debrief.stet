@@ -1,0 +1,33 @@
+// Shows the proof, once the pick has been graded.
+import ./chart { Thump }
+import ./command { name }
+import ./fact { thinned }
+import ./game { Ending }
+import ./why
+
+// A paragraph that lists the pairs of these thumps, or nothing if there are none.
+fn pairs_paragraph(heading: Str, thumps: [Thump]) -> Text {
+  if thumps.is_empty() { return "" }
+  pairs = thumps.map(thump => "{name(thump.first)}{name(thump.second)}")
+  "\n\n{heading}" + pairs.chunks(20).map(row => "\n  {row.join(" ")}").join("")
+}
+
+fn spare_thumps(ending: Ending) -> Text {
+  kept = thinned(ending.chart, :middle(ending.pick))
+  dropped = ending.chart.thumps.filter(thump => not kept.thumps.has(thump))
+  pairs_paragraph("This proof didn't need:", dropped)
+}
+
+pub fn paragraphs(ending: Ending) -> Text {
+  why.explain_melon(ending.chart, ending.pick) + match ending.grade {
+    :proved => spare_thumps(ending)
+    :lucky(_) | :wrong => ""
+  }
+}
+
+test "pairs go twenty to a row" {
+  thumps = List.filled_by(21, i => Thump { first: i + 1, second: 0, sound: :higher })
+  row = "BA CA DA EA FA GA HA IA JA KA LA MA NA OA PA QA RA SA TA UA"
+  expect pairs_paragraph("These:", thumps[..20]) == "\n\nThese:\n  {row}"
+  expect pairs_paragraph("These:", thumps) == "\n\nThese:\n  {row}\n  VA"
+}
