@@ -3,6 +3,7 @@ import ./chart { Thump }
 import ./command { name }
 import ./fact { thinned }
 import ./game { Ending }
+import ./stallholder
 import ./why
 
 // A paragraph that lists the pairs of these thumps, or nothing if there are none.
@@ -18,10 +19,16 @@ fn spare_thumps(ending: Ending) -> Text {
   pairs_paragraph("This proof didn't need:", dropped)
 }
 
+fn missing_thumps(ending: Ending) -> Text {
+  finished = stallholder.finish_the_job(ending)
+  pairs_paragraph("The stallholder finishes the job:", finished.thumps[ending.chart.thumps.size..])
+    + "\n\n{why.explain_melon(finished, ending.pile.middle)}"
+}
+
 pub fn paragraphs(ending: Ending) -> Text {
   why.explain_melon(ending.chart, ending.pick) + match ending.grade {
     :proved => spare_thumps(ending)
-    :lucky(_) | :wrong => ""
+    :lucky(_) | :wrong => missing_thumps(ending)
   }
 }
 

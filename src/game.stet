@@ -18,6 +18,7 @@ pub type Ending {
   pub readonly pick: Melon,
   pub readonly grade: Grade,
 }
+  claim @chart.tolerance == @pile.tolerance and @chart.is_fit_by(@pile.notes)
   claim (@grade is :proved) == is_forced(@chart, @pick)
   claim (@grade is :wrong) == not is_middle(@pile.notes, @pick)
   claim if @grade is :lucky(notes) { @chart.is_fit_by(notes) and not is_middle(notes, @pick) }
@@ -75,6 +76,9 @@ pub fn Game.pick(take self, pick: Melon) -> Ending {
   prove if is_middle(@pile.notes, pick) { pick == @pile.middle } by { has_one_middle(@pile, pick) }
   Ending { pile: @pile, chart: @chart, pick, grade }
 }
+
+// Another game, which starts where this one ended.
+pub fn Ending.resumed(self) -> Game { Game { pile: @pile, chart: @chart } }
 
 // No game is unwinnable: once every pair has been thumped, the middle melon is forced.
 pub proof fn thumping_every_pair_earns_a_proof(game: Game) {

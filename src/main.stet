@@ -104,7 +104,7 @@ fn deal_and_play(options: Options) uses Stdin, Console, Random {
     identical(game.chart, Chart(options.melons, options.tolerance))
   }
 
-  claim never uses Game.thump except [play, stallholder.thumps_needed]
+  claim never uses Game.thump except [play, stallholder.thumps_needed, stallholder.finish_the_job]
 
   // Only `play` prints until the game has ended, and what's graded is the player's game and pick.
   claim never uses Console except [play, finish]

@@ -4,7 +4,8 @@ import server/scenarios { run_command }
 import ./chart { Thump }
 import ./command { name }
 import ./ear { Sound }
-import ./model { model_sound }
+import ./model { chart_after, model_sound }
+import ./pile { Pile }
 import ./reader { Reader, letter }
 
 fn with_game(scene: fn()) { scenarios.run(main, autostart: false, scene) }
@@ -60,6 +61,14 @@ test "a lucky pick is shown notes that would have made it wrong" with scenarios 
       Your thumps don't settle A.
         A could be lower than B and C.
         A could be higher than B and C.
+
+      The stallholder finishes the job:
+        AB AC
+
+      A must have the middle note.
+        C is lower: A ~ B >> C
+        B is higher: B >> C ~ A
+        That takes 3 of the 3 thumps.
       """
   })
 }
@@ -76,6 +85,14 @@ test "a wrong pick is final" with scenarios {
       Your thumps don't settle B.
         B could be lower than A and C.
         B could be higher than A and C.
+
+      The stallholder finishes the job:
+        AB AC BC
+
+      A must have the middle note.
+        C is lower: A ~ B >> C
+        B is higher: B >> C ~ A
+        That takes 3 of the 3 thumps.
       """
   })
 }
@@ -451,6 +468,104 @@ test "spare pairs are listed once, as first typed, even if they ruled out a tie"
   })
 }
 
+test "after a lucky pick, the stallholder adds the thumps that were missing" with scenarios {
+  with_game(() => {
+    lines = "ab, cd, ef, ac, ce, bg, ag, ad, pick c"
+    expect after_the_verdict("--melons 7 --tolerance 3 --seed 7", lines) == """
+      The stallholder proves this pile in 12 thumps. She never guesses.
+
+      Your thumps don't settle C.
+        C could be higher than A, B, E, F and G.
+
+      The stallholder finishes the job:
+        AF AE
+
+      C must have the middle note.
+        A is lower: C ~ D >> A
+        B is lower: C ~ A >> B
+        G is lower: C ~ A >> B >> G
+        D is higher: D >> A ~ C
+        E is higher: E >> A ~ C
+        F is higher: F >> A ~ C
+        That takes 7 of the 10 thumps.
+      """
+  })
+}
+
+test "after a wrong pick, she has nothing to add to a chart that settled it" with scenarios {
+  with_game(() => {
+    lines = "ab, cd, ef, ac, ce, bg, ag, ad, ae, af, pick a"
+    expect after_the_verdict("--melons 7 --tolerance 3 --seed 7", lines) == """
+      The stallholder proves this pile in 12 thumps. She never guesses.
+
+      A is too low.
+        C is higher: C ~ D >> A
+        D is higher: D >> A
+        E is higher: E >> A
+        F is higher: F ~ E >> A
+        That takes 4 of the 10 thumps.
+
+      C must have the middle note.
+        A is lower: C ~ D >> A
+        B is lower: C ~ A >> B
+        G is lower: C ~ A >> B >> G
+        D is higher: D >> A ~ C
+        E is higher: E >> A ~ C
+        F is higher: F >> A ~ C
+        That takes 7 of the 10 thumps.
+      """
+  })
+}
+
+test "a wrong pick may be unsettled, though the middle melon is settled" with scenarios {
+  with_game(() => {
+    lines = "ad, ab, be, ce, de, pick b"
+    expect after_the_verdict("--melons 5 --tolerance 1 --seed 0", lines) == """
+      The stallholder proves this pile in 5 thumps. She never guesses.
+
+      Your thumps don't settle B.
+        B could be higher than A, C and D.
+
+      A must have the middle note.
+        C is no higher: A ~ B ~ E >> C
+        D is no higher: A ~ B ~ E >> D
+        B is no lower: B ~ E >> D ~ A
+        E is higher: E >> D ~ A
+        That takes 5 of the 5 thumps.
+      """
+  })
+}
+
+test "her thumps go twenty to a row, and are counted after mine" with scenarios {
+  with_game(() => {
+    lines = "ka, pick a"
+    expect after_the_verdict("--melons 11 --tolerance 3 --seed 2", lines) == """
+      The stallholder proves this pile in 27 thumps. She never guesses.
+
+      Your thumps don't settle A.
+        A could be lower than B, C, D, E, F, G, H, I, J and K.
+        A could be higher than B, C, D, E, F, G, H, I and J.
+
+      The stallholder finishes the job:
+        BC DE FG FH IJ AB BD BE BF BG BI BK IK EI HI HK BH FI FK GH
+        GI GK AH EK JK AI
+
+      K must have the middle note.
+        A is lower: K >> A
+        E is lower: K >> A ~ I >> E
+        H is lower: K >> A ~ H
+        I is lower: K >> A ~ I
+        J is lower: K >> A ~ I >> J
+        B is higher: B >> K
+        C is higher: C >> B >> K
+        D is higher: D >> B >> K
+        F is higher: F ~ B >> K
+        G is higher: G ~ B >> K
+        That takes 10 of the 27 thumps.
+      """
+  })
+}
+
 test "a hint names a pair, or the melon once it's forced" with scenarios {
   with_game(() => {
     expect play_three("ab\nhint\n").contains(`"I'd try A and C," says the stallholder.`)
@@ -556,6 +671,17 @@ fn next_paragraph(edit text: Text) -> Text {
   paragraph
 }
 
+// The thumps that a player would add to these by following every hint.
+fn thumps_by_hints(pile: Pile, thumps: [Thump]) -> List<Thump> {
+  var chart = chart_after(pile.notes, pile.tolerance, thumps.map(t => (t.first, t.second)))
+  while stallholder.advise(chart) is :thump((first, second)) {
+    sound = model_sound(pile.notes[first], pile.notes[second], pile.tolerance)
+    chart.record(Thump { first, second, sound })
+  }
+
+  chart.thumps[thumps.size..]
+}
+
 // If there are any thumps, the next paragraph has to list their pairs.
 fn expect_pairs(edit text: Text, heading: Str, thumps: [Thump]) {
   if thumps.is_empty() { return }
@@ -600,6 +726,12 @@ fn play_and_read(options: Options, moves: [Move], pick: Melon) -> Set<Text> {
     kept = reader.heard.thinned(heard => heard.forces(pick)).thumps
     dropped = reader.heard.thumps.filter(thump => not kept.has(thump))
     expect_pairs(edit rest, "This proof didn't need:", dropped)
+  } else {
+    hers = thumps_by_hints(pile, reader.heard.thumps)
+    expect_pairs(edit rest, "The stallholder finishes the job:", hers)
+    reader.overhear(hers)
+    expect reader.heard.forces(pile.middle)
+    reader.read_why_melon(next_paragraph(edit rest), pile.middle)
   }
 
   expect rest == "This pile again: {arguments}\n"

@@ -438,3 +438,8 @@ pub fn Reader.read_verdict(edit self, reply: Str, pick: Int) -> List<Int> {
   expect (imagined is not none) == grade.starts_with("LUCKY")
   notes
 }
+
+// Counts the stallholder's thumps after the player's.
+pub fn Reader.overhear(edit self, thumps: [Thump]) {
+  @heard = Heard(@heard.size, @heard.tolerance, @heard.thumps + thumps)
+}

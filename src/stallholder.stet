@@ -1,7 +1,7 @@
 // A rival who gives hints and sets the score to beat. She has the player's ear, and chooses her
 // thumps from the chart alone.
 import ./chart { Chart }
-import ./game { Game, is_forced }
+import ./game { Ending, Game, is_forced }
 import ./pile { Melon, Pair, Pile }
 
 pub type Advice = thump(Pair) | pick(Melon)
@@ -39,9 +39,14 @@ pub fn advise(chart: Chart) -> Advice {
   :thump(best else panic("every sound is known, and yet no melon is forced"))
 }
 
-// How many thumps she takes to prove this pile's middle melon.
-pub fn thumps_needed(pile: Pile) -> Int {
-  var game = Game(pile)
+// The chart once she has followed her own advice, up to where she'd pick.
+fn play_out(take game: Game) -> Chart {
   while advise(game.chart) is :thump((first, second)) { _ = game.thump(first, second) }
-  game.chart.thumps.size
+  game.chart
 }
+
+// How many thumps she takes to prove this pile's middle melon.
+pub fn thumps_needed(pile: Pile) -> Int { play_out(Game(pile)).thumps.size }
+
+// The player's thumps, and after them those that she takes to prove the middle melon from there.
+pub fn finish_the_job(ending: Ending) -> Chart { play_out(ending.resumed()) }
