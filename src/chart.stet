@@ -18,6 +18,8 @@ pub type Chart {
   claim every notes: [Int] {
     @gaps.allows(notes) == fits(notes, @size, @tolerance, @thumps)
   }
+  // The thumps never contradict each other, so any of them make a chart too.
+  claim any notes: [Int] { fits(notes, @size, @tolerance, @thumps) }
 
 // How one melon's note stands to another's. With whole numbers and a sharp ear, a chain of thumps
 // can show that a note is no lower than another while leaving room for a tie.
@@ -73,6 +75,7 @@ pub spec fn is_ranked(first: Int, second: Int, rank: Rank) -> Bool {
 pub fn Chart.new(size: Size, tolerance: Tolerance) -> Chart {
   claim result.size == size and result.tolerance == tolerance and result.thumps.is_empty()
 
+  prove fits(range_list(0, size), size, tolerance, [])
   Chart { size, tolerance, thumps: [], gaps: Gaps(size) }
 }
 
@@ -108,8 +111,17 @@ pub fn Chart.record(edit self, thump: Thump) {
 
 // The chart as it would be if this thump had never been made.
 pub fn Chart.without(self, left_out: Thump) -> Chart {
+  claim result.size == @size and result.tolerance == @tolerance
+  claim result.thumps == @thumps.filter(thump => thump != left_out)
+
   var chart = Chart(@size, @tolerance)
-  for thump in @thumps {
+  for at, thump in @thumps {
+    invariant chart.size == @size and chart.tolerance == @tolerance
+    invariant chart.thumps == @thumps[..at].filter(thump => thump != left_out)
+    invariant every notes: [Int] {
+      if @is_fit_by(notes) { chart.is_fit_by(notes) }
+    }
+
     if thump != left_out { chart.record(thump) }
   }
 
