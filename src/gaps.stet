@@ -1,5 +1,6 @@
 // The tightest bounds on the differences between unknown whole numbers, kept up to date as bounds
 // are added. This is a table of longest paths, in which each added bound is an edge.
+part proofs/gaps
 
 pub type Gaps { pub readonly size: Size, rows: List<List<Int?>> }
   claim @rows.size == @size and every row in @rows { row.size == @size }
@@ -21,6 +22,9 @@ spec fn is_closed(rows: [List<Int?>]) -> Bool {
     }
   }
 }
+
+// Any notes at all, even those that are too large for an Int.
+pub spec data AnyPile { notes: List<Int> }
 
 pub spec fn Gaps.bound(self, a: Int, b: Int) -> Int? { cell(@rows, a, b) }
 
@@ -63,6 +67,12 @@ pub fn Gaps.add(edit self, high: Int, low: Int, gap: Int) {
   claim @size == old @size
   claim every notes: [Int] {
     @allows(notes) == ((old self).allows(notes) and notes[high] - notes[low] >= gap)
+  }
+
+  claim every pile: AnyPile {
+    if @allows(pile.notes) {
+      (old self).allows(pile.notes) and pile.notes[high] - pile.notes[low] >= gap
+    }
   }
 
   @rows = List.filled_by(@size, a => List.filled_by(@size, b => {

@@ -113,3 +113,35 @@ pub proof fn higher_takes_a_difference(chart: Chart, notes: [Int], a: Melon, b: 
   prove can_tell_apart(notes, chart.tolerance, a, b)
     or chart.is_fit_by(notes.with_item_at(a, notes[b]))
 }
+
+// Whatever standing the chart doesn't give a melon, some pile that fits the thumps goes against.
+pub proof fn misses_no_standing(chart: Chart, notes: [Int], melon: Melon) {
+  require 0 <= melon < chart.size, chart.is_fit_by(notes), chart.gaps.allows(notes)
+  claim chart.standing(melon) is :middle or any pile: AnyPile {
+    chart.is_fit_by(pile.notes) and not is_middle(pile.notes, melon)
+  }
+
+  claim chart.standing(melon) is :too_low or any pile: AnyPile {
+    chart.is_fit_by(pile.notes) and notes_above(pile.notes, melon) <= chart.size / 2
+  }
+
+  claim chart.standing(melon) is :too_high or any pile: AnyPile {
+    chart.is_fit_by(pile.notes) and notes_below(pile.notes, melon) <= chart.size / 2
+  }
+
+  low = AnyPile { notes: chart.gaps.lowest(notes, melon, 0) }
+  high = AnyPile { notes: chart.gaps.highest(notes, melon, 0) }
+  prove chart.is_fit_by(low.notes) and chart.is_fit_by(high.notes)
+  prove chart.forces_middle(melon)
+    or not is_middle(low.notes, melon)
+    or not is_middle(high.notes, melon)
+
+  few_above = AnyPile { notes: chart.gaps.highest(notes, melon, 1) }
+  prove chart.is_fit_by(few_above.notes)
+  prove notes_above(few_above.notes, melon) <= chart.count_above(melon)
+
+  few_below = AnyPile { notes: chart.gaps.lowest(notes, melon, 1) }
+  prove chart.is_fit_by(few_below.notes)
+  prove notes_below(few_below.notes, melon) <= chart.count_below(melon)
+  prove chart.count_above(melon) + chart.count_below(melon) <= chart.size
+}
