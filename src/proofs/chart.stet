@@ -145,3 +145,15 @@ pub proof fn misses_no_standing(chart: Chart, notes: [Int], melon: Melon) {
   prove notes_below(few_below.notes, melon) <= chart.count_below(melon)
   prove chart.count_above(melon) + chart.count_below(melon) <= chart.size
 }
+
+// So does some pile go against any lead that the chart doesn't show.
+pub proof fn misses_no_lead(chart: Chart, notes: [Int], high: Melon, low: Melon, gap: Int) {
+  require 0 <= high < chart.size, 0 <= low < chart.size
+  require chart.is_fit_by(notes), chart.gaps.allows(notes)
+  claim chart.leads_by(high, low, gap) or any pile: AnyPile {
+    chart.is_fit_by(pile.notes) and pile.notes[high] - pile.notes[low] < gap
+  }
+
+  narrow = AnyPile { notes: chart.gaps.lowest(notes, high, gap) }
+  prove chart.is_fit_by(narrow.notes)
+}
