@@ -3,6 +3,7 @@ part proofs/why
 
 import ./chart { Chart, Rank, higher_takes_a_difference, open_sounds_could_tell_apart }
 import ./command { name }
+import ./ear { Sound, sound_of }
 import ./fact { Fact, thinned }
 import ./pile { Melon }
 import ./talk { list_names, rank_words }
@@ -10,9 +11,36 @@ import ./talk { list_names, rank_words }
 // One thump, read as "the note of `from` minus the note of `to` is at least `gap`".
 data Link { from: Melon, to: Melon, gap: Int, thump_number: Int }
 
+// How the link's first melon sounds beside its second, as a chain shows it.
+spec fn link_sound(link: Link) -> Sound {
+  if link.gap > 0 { :higher } else { :too_close }
+}
+
+spec fn was_heard(link: Link, chart: Chart) -> Bool {
+  link.gap == (if link.gap > 0 { chart.tolerance + 1 } else { -chart.tolerance })
+    and any thump in chart.thumps {
+      (thump.first == link.from and thump.second == link.to and thump.sound == link_sound(link))
+        or (thump.first == link.to
+          and thump.second == link.from
+          and thump.sound == if link.gap > 0 { :lower } else { :too_close })
+    }
+}
+
+// The links were all heard, and lead from `high` to `low` without a break.
+spec fn is_chain(chain: [Link], chart: Chart, high: Melon, low: Melon) -> Bool {
+  last = chain.last() else return high == low
+  last.to == low
+    and was_heard(last, chart)
+    and is_chain(chain[..chain.size - 1], chart, high, last.from)
+}
+
 fn links(chart: Chart) -> List<Link> {
+  claim every link in result { was_heard(link, chart) }
+
   var found = List<Link>()
   for index, thump in chart.thumps {
+    invariant every link in found { was_heard(link, chart) }
+
     gap = if thump.sound is :too_close { -chart.tolerance } else { chart.tolerance + 1 }
     link = Link { from: thump.first, to: thump.second, gap, thump_number: index + 1 }
     if thump.sound is not :lower { found.push(link) }
@@ -26,14 +54,22 @@ fn total_gap(chain: [Link]) -> Int { chain.sum(link => link.gap) }
 
 // The fewest links from `high` to `low` whose gaps add up to at least `gap`, if there are any.
 fn shortest_chain(chart: Chart, high: Melon, low: Melon, gap: Int) -> List<Link>? {
+  claim if result is some(chain) {
+    is_chain(chain, chart, high, low) and chain.sum(link => link.gap) >= gap
+  }
+
   all_links = links(chart)
   var best = Map<Melon, List<Link>>()
   best[high] = []
 
   // Each round allows one more link, and a chain never needs to visit a melon twice.
   for _ in 1..chart.size {
+    invariant every melon, chain in best { is_chain(chain, chart, high, melon) }
+
     shorter = copy best
     for link in all_links {
+      invariant every melon, chain in best { is_chain(chain, chart, high, melon) }
+
       start = shorter.get(link.from) else continue
       if best.get(link.to) is some(rival) and total_gap(rival) >= total_gap(start) + link.gap {
         continue
@@ -103,29 +139,73 @@ fn doubts(chart: Chart, melon: Melon) -> Text {
 // The thumps that are left when the chart is thinned for this lead alone, from its higher end. None
 // of them can be spared, so the shortest chain among them has them all.
 fn thinned_chain(chart: Chart, high: Melon, low: Melon, gap: Int) -> List<Link> {
-  shortest_chain(thinned(chart, :leads(high, low, gap)), high, low, gap)
-    else panic("a ranking has no chain of thumps")
+  claim is_chain(result, chart, high, low) and result.sum(link => link.gap) >= gap
+
+  left = thinned(chart, :leads(high, low, gap))
+  chain = shortest_chain(left, high, low, gap) else panic("a ranking has no chain of thumps")
+  proof more_thumps_keep_a_chain(chain, left, chart, high, low)
+  chain
 }
 
 // Words such as "C ~ D >> A".
-fn chain_words(chart: Chart, high: Melon, low: Melon, gap: Int) -> Text {
-  var text = Text(name(high))
-  for link in thinned_chain(chart, high, low, gap) {
-    text.add(" {if link.gap > 0 { ">>" } else { "~" }} {name(link.to)}")
-  }
+fn chain_words(high: Melon, chain: [Link]) -> Text {
+  name(high)
+    + chain.map(link => " {if link.gap > 0 { ">>" } else { "~" }} {name(link.to)}").join("")
+}
 
-  text
+// A pile with these notes would sound just as the chain says.
+spec fn sounds_like(notes: [Int], tolerance: Int, chain: [Link]) -> Bool {
+  every link in chain {
+    0 <= link.from < notes.size
+      and 0 <= link.to < notes.size
+      and sound_of(notes[link.from], notes[link.to], tolerance) == link_sound(link)
+  }
+}
+
+// What a player takes a line's words to say of its melon's note, beside the explained melon's.
+spec fn line_is_true(note: Int, words: Str, explained: Int) -> Bool {
+  match words {
+    "lower" => note < explained
+    "no higher" => note <= explained
+    "higher" => note > explained
+    else => words == "no lower" and note >= explained
+  }
 }
 
 // Says how `other` stands to the melon that's being explained.
 fn chain_line(kept: Chart, other: Melon, melon: Melon) -> Text {
-  match kept.rank(other, melon) {
-    :below => "{name(other)} is lower: {chain_words(kept, melon, other, 1)}"
-    :at_most => "{name(other)} is no higher: {chain_words(kept, melon, other, 0)}"
-    :above => "{name(other)} is higher: {chain_words(kept, other, melon, 1)}"
-    :at_least => "{name(other)} is no lower: {chain_words(kept, other, melon, 0)}"
+  require 0 <= other < kept.size, 0 <= melon < kept.size
+
+  // The chain was really heard, and is enough by itself to make the line's words true.
+  claim any chain_words(high, chain) returned text {
+    (is_chain(chain, kept, high, other) or is_chain(chain, kept, high, melon))
+      and any words in ["lower", "no higher", "higher", "no lower"] {
+        result == "{name(other)} is {words}: {text}" and every notes: [Int] {
+          if notes.size == kept.size and sounds_like(notes, kept.tolerance, chain) {
+            line_is_true(notes[other], words, notes[melon])
+          }
+        }
+      }
+  }
+
+  (words, high, low, gap) = match kept.rank(other, melon) {
+    :below => ("lower", melon, other, 1)
+    :at_most => ("no higher", melon, other, 0)
+    :above => ("higher", other, melon, 1)
+    :at_least => ("no lower", other, melon, 0)
     :level | :unknown => panic("a melon that's on neither side has no line")
   }
+
+  chain = thinned_chain(kept, high, low, gap)
+  prove every notes: [Int] {
+    if notes.size == kept.size and sounds_like(notes, kept.tolerance, chain) {
+      notes[high] - notes[low] >= gap
+    }
+  } by {
+    gaps_add_up(chain, kept, high, low, notes)
+  }
+
+  "{name(other)} is {words}: {chain_words(high, chain)}"
 }
 
 // Thins the chart for a fact about a melon. Each side in turn gets a line for every melon that the
