@@ -78,6 +78,27 @@ fn finish(take game: Game, pick: Melon?, options: Options, seed: u64) {
   claim pick is none or talk.verdict called
   claim after talk.verdict(_) returned text { say(text) called }
 
+  // The stallholder only carries on once the grade and the count have been said. Those are of the
+  // game as the player left it, and are said just once.
+  claim before talk.contest(ending, _) {
+    last Game.pick returned graded and identical(ending, graded)
+  }
+
+  claim before stallholder.finish_the_job(_) {
+    (any talk.verdict(_) returned grade { say(grade) called })
+      and any talk.contest(_, _) returned count { say(count) called }
+  }
+
+  claim talk.verdict.calls.size <= 1 and talk.contest.calls.size <= 1
+
+  // The proof that's then shown is for that same game.
+  claim before debrief.paragraphs(ending) {
+    last Game.pick returned graded and identical(ending, graded)
+  }
+
+  claim after debrief.paragraphs(_) returned text { say(text) called }
+  claim pick is none or debrief.paragraphs called
+
   if pick is some(melon) {
     ending = game.pick(melon)
     say(talk.verdict(ending))
@@ -105,6 +126,7 @@ fn deal_and_play(options: Options) uses Stdin, Console, Random {
   }
 
   claim never uses Game.thump except [play, stallholder.thumps_needed, stallholder.finish_the_job]
+  claim never uses stallholder.finish_the_job except [finish]
 
   // Only `play` prints until the game has ended, and what's graded is the player's game and pick.
   claim never uses Console except [play, finish]

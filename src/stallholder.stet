@@ -41,6 +41,10 @@ pub fn advise(chart: Chart) -> Advice {
 
 // The chart once she has followed her own advice, up to where she'd pick.
 fn play_out(take game: Game) -> Chart {
+  claim (old game.chart.thumps).is_prefix_of(result.thumps)
+  claim result.tolerance == old game.chart.tolerance
+  claim result.is_fit_by((old game).hidden_pile().notes)
+
   while advise(game.chart) is :thump((first, second)) { _ = game.thump(first, second) }
   game.chart
 }
@@ -49,4 +53,9 @@ fn play_out(take game: Game) -> Chart {
 pub fn thumps_needed(pile: Pile) -> Int { play_out(Game(pile)).thumps.size }
 
 // The player's thumps, and after them those that she takes to prove the middle melon from there.
-pub fn finish_the_job(ending: Ending) -> Chart { play_out(ending.resumed()) }
+pub fn finish_the_job(ending: Ending) -> Chart {
+  claim ending.chart.thumps.is_prefix_of(result.thumps)
+  claim result.tolerance == ending.pile.tolerance and result.is_fit_by(ending.pile.notes)
+
+  play_out(ending.resumed())
+}

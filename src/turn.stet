@@ -38,6 +38,10 @@ pub fn play_line(edit game: Game, line: [u8]) -> Outcome fails nothing {
     result == :reply(why.explain(game.chart, first, second))
   }
 
+  claim if command.parse(line, old game.chart.size) returns :why_melon(melon) {
+    result == :reply(why.explain_melon(game.chart, melon))
+  }
+
   // The game ends just when the player says so, and with the melon that they named.
   claim (result is :quit) == (command.parse(line, old game.chart.size) returns :quit)
   claim every melon: Melon {

@@ -4,7 +4,7 @@ part proofs/why
 import ./chart { Chart, Rank, higher_takes_a_difference, open_sounds_could_tell_apart }
 import ./command { name }
 import ./ear { Sound, sound_of }
-import ./fact { Fact, thinned }
+import ./fact { Fact, forces, thinned }
 import ./pile { Melon }
 import ./talk { list_names, rank_words }
 
@@ -211,6 +211,14 @@ fn chain_line(kept: Chart, other: Melon, melon: Melon) -> Text {
 // Thins the chart for a fact about a melon. Each side in turn gets a line for every melon that the
 // kept thumps give one of its ranks.
 fn grounds(chart: Chart, fact: Fact, melon: Melon, sides: [List<Rank>]) -> Text {
+  claim before chain_line(kept, _, explained) {
+    identical(kept, thinned(chart, fact)) and explained == melon
+  }
+
+  claim result.ends_with(
+    "That takes {thinned(chart, fact).thumps.size} of the {chart.thumps.size} thumps."
+  )
+
   kept = thinned(chart, fact)
   var text = ""
   for ranks in sides {
@@ -224,6 +232,18 @@ fn grounds(chart: Chart, fact: Fact, melon: Melon, sides: [List<Rank>]) -> Text 
 
 pub fn explain_melon(chart: Chart, melon: Melon) -> Text {
   require 0 <= melon < chart.size
+  claim if chart.standing(melon) is :possible { result.starts_with("Your thumps don't settle") }
+
+  // Otherwise the thumps are thinned for just what the first line says, and the chart forces that.
+  claim chart.standing(melon) is :possible or any grounds(whole, fact, explained, _) returned text {
+    identical(whole, chart) and explained == melon and forces(chart, fact) and match fact {
+      :middle(named) =>
+        named == melon and result == "{name(melon)} must have the middle note.{text}"
+      :too_low(named) => named == melon and result == "{name(melon)} is too low.{text}"
+      :too_high(named) => named == melon and result == "{name(melon)} is too high.{text}"
+      :leads(_, _, _) => false
+    }
+  }
 
   match chart.standing(melon) {
     // No melon shares the middle one's note, so each of the others is on just one side.
