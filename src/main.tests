@@ -156,6 +156,30 @@ test "help lists the commands, and says nothing else" with scenarios {
   })
 }
 
+expect talk.help.contains(
+  "rank two melons\n  why A     show why a melon is out, or must be the middle one\n  hint "
+)
+
+test "why for one melon is free, and refuses a bad letter as pick does" with scenarios {
+  with_game(() => {
+    expect play_three("why a\nwhy d\nwhy\nwhy 1\nab\n") == """
+      Your thumps don't settle A.
+        A could be lower than B and C.
+        A could be higher than B and C.
+
+      There's no melon D. They go from A to C.
+
+      Type two letters to thump, as in A B, or help for the other commands.
+
+      Type two letters to thump, as in A B, or help for the other commands.
+
+      Thump 1: Tunk, tunk. A and B are too close to call.
+
+      You leave without a melon.
+      """
+  })
+}
+
 test "why explains a ranking" with scenarios {
   with_game(() => {
     expect play_three("bc\nab\nwhy ac\n").contains("So A is at least 1 above C.")
@@ -488,6 +512,28 @@ test "after a lucky pick, the stallholder adds the thumps that were missing" wit
         E is higher: E >> A ~ C
         F is higher: F >> A ~ C
         That takes 7 of the 10 thumps.
+      """
+  })
+}
+
+test "a lucky pick may have been just one thump short" with scenarios {
+  with_game(() => {
+    lines = "ab, cd, ae, ac, ad, de, bd, pick e"
+    expect after_the_verdict("--melons 5 --tolerance 3 --seed 34", lines) == """
+      The stallholder proves this pile in 8 thumps. She never guesses.
+
+      Your thumps don't settle E.
+        E could be higher than A, B, C and D.
+
+      The stallholder finishes the job:
+        BE
+
+      E must have the middle note.
+        B is lower: E ~ A >> B
+        C is lower: E ~ A >> C
+        A is higher: A >> B ~ E
+        D is higher: D >> B ~ E
+        That takes 5 of the 8 thumps.
       """
   })
 }
