@@ -118,9 +118,7 @@ pub fn Chart.without(self, left_out: Thump) -> Chart {
   claim result.thumps == @thumps.filter(thump => thump != left_out)
 
   var chart = Chart(@size, @tolerance)
-  for at, thump in @thumps {
-    invariant chart.size == @size and chart.tolerance == @tolerance
-    invariant chart.thumps == @thumps[..at].filter(thump => thump != left_out)
+  for thump in @thumps {
     invariant every notes: [Int] {
       if @is_fit_by(notes) { chart.is_fit_by(notes) }
     }

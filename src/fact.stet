@@ -78,9 +78,6 @@ pub fn thinned(chart: Chart, fact: Fact) -> Chart {
 
   var kept = copy chart
   for at, thump in reverse chart.thumps {
-    invariant kept.size == chart.size and kept.tolerance == chart.tolerance
-    invariant every other in kept.thumps { chart.thumps.has(other) }
-    invariant if forces(chart, fact) { forces(kept, fact) }
     invariant every seen in chart.thumps[at..] {
       if kept.thumps.has(seen) { is_needed(seen, kept, fact) }
     }

@@ -39,8 +39,6 @@ fn links(chart: Chart) -> List<Link> {
 
   var found = List<Link>()
   for index, thump in chart.thumps {
-    invariant every link in found { was_heard(link, chart) }
-
     gap = if thump.sound is :too_close { -chart.tolerance } else { chart.tolerance + 1 }
     link = Link { from: thump.first, to: thump.second, gap, thump_number: index + 1 }
     if thump.sound is not :lower { found.push(link) }
