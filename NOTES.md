@@ -1,7 +1,11 @@
 # Notes
 
 ## Open questions about the spec
-None.
+- Should `--notes` deal a pile whose middle melon can't be told from another, such as `5,5,5` or
+  `10,11,12`? The ticket for it says that any list is dealt as it stands. But SPEC.md and rule 5 say
+  that no such pile is dealt, and the ticket doesn't lift that. So just those lists are refused, as a
+  bad option. To allow them, we'd need to say how a game ends when no thumps can prove a pick, and
+  which melon is the middle one when several share its note.
 
 ## Rules that must always hold
 1. The notes and my ear's tolerance never change during a game, and every thump tells the truth
@@ -10,7 +14,7 @@ None.
 3. My pick is called proved only when my thumps force it.
 4. My pick is called lucky only when it's right and my thumps really left room for it to be wrong.
 5. I'm never dealt a pile whose middle melon can't be told from the others, so enough thumping
-   always earns a proof.
+   always earns a proof. That goes for `--notes` too.
 6. Until the game ends, I learn nothing about the notes except through my thumps.
 7. `why` tells me to look for a third melon only if, for all I've heard, there could be one that
    differs from just one of the two.
@@ -19,6 +23,8 @@ None.
    any one were left out.
 10. Each chain is made of thumps that were really heard, and shows what its line says.
 11. The stallholder's finishing thumps never change my grade or my count.
+12. A game with `--notes` is played on exactly the notes that I gave, in that order.
+13. Without `--notes`, a seed deals the pile that it always has, and the game is the same.
 
 ## Other rules
 - The tolerance is announced. The chart reasons with it, and with the fact that notes are whole numbers.
@@ -30,7 +36,15 @@ None.
 - A wrong pick is called wrong.
 - A gap of exactly the tolerance is too close to call.
 - Two melons may share a note, but none shares the middle melon's.
-- Unless the tolerance is 0, at least one other melon sounds like the middle one.
+- In a pile from a seed, at least one other melon sounds like the middle one, unless the tolerance is 0.
+  A pile from `--notes` needs none.
+- `--notes` is refused beside `--melons` or `--seed`, even if they agree with it. If it's given twice,
+  the last list counts, as with any option.
+- A note in `--notes` may have leading zeros. The message for a bad list names its first bad note by
+  position, or else the wrong count, or else says that the middle melon can't be told from another.
+- The other notes shown for a lucky pick may be below 0 or above 1000000.
+- After a pick, the last line of a game with `--notes` gives them in my order, without leading zeros,
+  and the tolerance. Without a pick, it says only that the pile was set by hand.
 - Thumping a pair again isn't counted. A new pair is counted even if the chart knew how it would sound.
 - The grid shows each pair's ranking and sound, if they're known. It doesn't show that just one of the
   three sounds has been ruled out.
