@@ -43,3 +43,15 @@ test "a seed repeats its pile, and the middle melon can be anywhere" {
   for seed in 0..100 { middles.add(deal(7, 3, u64(seed)).middle) }
   expect middles.size == 7
 }
+
+// Players pass seeds around, so these may never change.
+test "a seed deals the pile that it always has" {
+  expect deal(3, 3, 1).notes == [112, 115, 110]
+  expect deal(5, 0, 7).notes == [104, 104, 105, 106, 106]
+  expect deal(7, 3, 7).notes == [136, 127, 139, 142, 142, 140, 122]
+  expect deal(9, 1000, 0).notes == [10918, 11908, 7552, 9670, 11808, 13611, 9708, 10475, 12636]
+  expect deal(25, 1, 18446744073709551615).notes == [
+    148, 151, 160, 164, 167, 137, 174, 167, 174, 147, 163, 171, 158,
+    161, 154, 154, 145, 140, 167, 142, 164, 162, 167, 137, 140,
+  ]
+}
