@@ -1,0 +1,37 @@
+// A pile that's set by hand, from a list of notes such as "112,115,110".
+import ./ear { Tolerance }
+import ./pile { Pile, PileSize }
+
+const max_note = 1_000_000
+
+// A note's position counts from 1.
+pub type BadList = bad_note(position: Int) | bad_count(Int) | unclear_middle
+
+pub BadList is Shown {
+  fn text(self) -> LogLine {
+    match self {
+      :bad_note(position) =>
+        "note {position} must be a whole number from 0 to {max_note}, in digits alone"
+      :bad_count(count) => "must be an odd number of notes from 3 to 25, not {count}"
+      :unclear_middle => "the middle melon can't be told from another at this tolerance"
+    }
+  }
+}
+
+fn parse_notes(list: Str) -> List<Int> {
+  var notes = List<Int>()
+  for at, word in list.split(',').list() {
+    note = word.parse_digits_max(10, max_note) else fail BadList.bad_note(at + 1)
+    notes.push(note)
+  }
+
+  notes
+}
+
+// Takes the notes as they stand. Like any pile, they need a middle melon that can be told from each
+// of the others, but they needn't have one that sounds like it.
+pub fn pile_from(list: Str, tolerance: Tolerance) -> Pile {
+  notes = parse_notes(list)
+  if PileSize.of(notes.size) is none { fail BadList.bad_count(notes.size) }
+  Pile.of(notes, tolerance) else fail BadList.unclear_middle
+}
