@@ -5,19 +5,28 @@ import ./chart { Chart }
 import ./debrief
 import ./game { Game }
 import ./stallholder
+import ./stock { BadList }
 import ./talk
 import ./turn
 import ./ear { Tolerance }
-import ./pile { Melon, PileSize, deal }
+import ./pile { Melon, Pile, PileSize, deal }
+
+const usual_size = 7
 
 // Thump for the Middle Melon: find the melon with the middle note, by ear.
 data Options {
-  melons: PileSize = 7,      // how many melons are in the pile, an odd number from 3 to 25
+  melons: PileSize?,  // how many melons are in the pile, an odd number from 3 to 25 (7 by default)
   tolerance: Tolerance = 3,  // the widest gap between notes that is too close to call
-  seed: u64?,                // deal the pile with this number, and not a random one
+  seed: u64?,  // deal the pile with this number, and not a random one
+  notes: Text?,  // deal these notes to A, B, C and so on, as in 112,115,110 (each 0 to 1000000)
 }
+  where notes is none or (melons is none and seed is none),
+    "--notes can't go with --melons or --seed"
 
-Options is cli.Cli
+Options is cli.Cli { notes as "--notes LIST" }
+
+// Where a game's pile came from.
+type Origin = seed(u64) | by_hand
 
 // Prints a reply, and a blank line to set it off from what the player types next.
 fn say(text: Str) {
@@ -71,8 +80,22 @@ fn play(edit game: Game) -> Melon? uses Stdin, Console {
   none
 }
 
+// Says how to get the same pile again. Notes that were set by hand stay hidden unless a pick has
+// revealed them.
+fn last_line(origin: Origin, chart: Chart, revealed: Pile?) -> Text {
+  match origin {
+    :seed(seed) =>
+      "This pile again: --melons {chart.size} --tolerance {chart.tolerance} --seed {seed}"
+    :by_hand => {
+      pile = revealed else return "This pile was set by hand."
+      notes = pile.notes.map(note => "{note}").join(",")
+      "This pile again: --notes {notes} --tolerance {pile.tolerance}"
+    }
+  }
+}
+
 // Grades the pick and shows the proof, if there is a pick, and says how to get the same pile again.
-fn finish(take game: Game, pick: Melon?, options: Options, seed: u64) {
+fn finish(take game: Game, pick: Melon?, origin: Origin) {
   claim before Game.pick(graded, melon) { identical(graded, old game) and pick == melon }
   claim before talk.verdict(ending) { last Game.pick returned graded and identical(ending, graded) }
   claim pick is none or talk.verdict called
@@ -104,25 +127,35 @@ fn finish(take game: Game, pick: Melon?, options: Options, seed: u64) {
     say(talk.verdict(ending))
     say(talk.contest(ending, stallholder.thumps_needed(ending.pile)))
     say(debrief.paragraphs(ending))
+    Console.print(last_line(origin, ending.chart, ending.pile))
   } else {
     say("You leave without a melon.")
+    Console.print(last_line(origin, game.chart, none))
   }
+}
 
-  Console.print(
-    "This pile again: --melons {options.melons} --tolerance {options.tolerance} --seed {seed}"
-  )
+fn pile_for(options: Options) -> (Pile, Origin) uses Random {
+  if options.notes is some(list) { return (stock.pile_from(list, options.tolerance), :by_hand) }
+  seed = options.seed else u64(Random.below(1_000_000))
+  (deal(options.melons else usual_size, options.tolerance, seed), :seed(seed))
 }
 
 fn deal_and_play(options: Options) uses Stdin, Console, Random {
-  // The game is played on a pile of the size and tolerance that were asked for.
+  // The game is played on the notes that were given, or else on a pile of the size that was asked
+  // for. Either has the tolerance that was asked for.
   claim before play(game) {
-    last deal(options.melons, options.tolerance) returned pile
-      and identical(game.hidden_pile(), pile)
+    if options.notes is some(list) {
+      last stock.pile_from(list, options.tolerance) returned pile
+        and identical(game.hidden_pile(), pile)
+    } else {
+      last deal(options.melons else usual_size, options.tolerance) returned pile
+        and identical(game.hidden_pile(), pile)
+    }
   }
 
   // It starts from a blank chart, and nothing is added to that behind the player's back.
   claim before play(game) {
-    identical(game.chart, Chart(options.melons, options.tolerance))
+    identical(game.chart, Chart(game.hidden_pile().notes.size, options.tolerance))
   }
 
   claim never uses Game.thump except [play, stallholder.thumps_needed, stallholder.finish_the_job]
@@ -137,18 +170,31 @@ fn deal_and_play(options: Options) uses Stdin, Console, Random {
 
   claim if succeeds { finish called }
 
-  seed = options.seed else u64(Random.below(1_000_000))
-  var game = Game(deal(options.melons, options.tolerance, seed))
+  (pile, origin) = pile_for(options)
+  var game = Game(pile)
   pick = play(edit game)
-  finish(game, pick, options, seed)
+  finish(game, pick, origin)
 }
 
 fn main() -> u8 {
   claim if io.read_stdin_line failed { result == 1 }
-  claim if cli.read returned _ and io.read_stdin_line never failed { result == 0 }
+  claim if stock.pile_from failed { result == 2 }
+  claim if cli.read returned _
+      and stock.pile_from never failed
+      and io.read_stdin_line never failed {
+    result == 0
+  }
+
   claim never uses deal except [deal_and_play]
+  claim never uses stock.pile_from except [deal_and_play]
 
   options = cli.read<Options>("thump") catch e { return cli.report(e) }
-  deal_and_play(options) catch e { return io.report(1, "thump: {e}") }
+  deal_and_play(options) catch e {
+    return match e {
+      BadList(problem) => cli.report(cli.invalid("thump", "--notes: {problem}"))
+      io.Error(problem) => io.report(1, "thump: {problem}")
+    }
+  }
+
   0
 }

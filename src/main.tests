@@ -1,11 +1,10 @@
 // These tests run the real main on a simulated machine.
 import random
-import server/scenarios { run_command }
+import server/scenarios { CommandResult, run_command }
 import ./chart { Thump }
 import ./command { name }
 import ./ear { Sound }
 import ./model { chart_after, model_sound }
-import ./pile { Pile }
 import ./reader { Reader, letter }
 
 fn with_game(scene: fn()) { scenarios.run(main, autostart: false, scene) }
@@ -698,6 +697,81 @@ test "options out of range are refused" with scenarios {
   })
 }
 
+// Types these lines, which have commas between them, and returns what's printed after the welcome.
+fn after_the_welcome(arguments: Str, lines: Str) -> Text {
+  run = run_command(arguments, input: lines.replace(", ", "\n"))
+  expect run.exit_code == 0 and run.stderr == ""
+  run.stdout.cut_text("{talk.help}\n\n").1 else panic("there was no welcome")
+}
+
+test "notes that are set by hand play just as a seed's do, but for the last line" with scenarios {
+  (seeded, notes, lines) = each(
+    ("--melons 3 --seed 1", "112,115,110", "ab, ac, bc, why a c, pick a"),
+    ("--seed 7", "136,127,139,142,142,140,122", "ab, cd, ef, ac, ce, bg, pick c"),
+  )
+  input = lines.replace(", ", "\n")
+  with_game(() => {
+    (game, _) = run_command(seeded, input: input).stdout.cut_text("This pile again: ")
+    expect run_command("--notes {notes}", input: input)
+      == CommandResult { stdout: "{game}This pile again: --notes {notes} --tolerance 3\n" }
+  })
+}
+
+test "a friend who leaves without a pick isn't shown the notes" with scenarios {
+  lines = each("ab, ac, hint, quit", "ab, ac, hint")
+  with_game(() => {
+    expect after_the_welcome("--notes 111,112,107,110,112 --tolerance 1", lines) == """
+      Thump 1: Tunk, tunk. A and B are too close to call.
+
+      Thump 2: Tink, tonk. A is higher than C.
+        So B is higher than C.
+
+      "I'd try D and E," says the stallholder.
+
+      You leave without a melon.
+
+      This pile was set by hand.
+
+      """
+  })
+}
+
+test "a bad list is a bad option, and the message says what's wrong" with scenarios {
+  not_a_note = "must be a whole number from 0 to 1000000, in digits alone"
+  (arguments, message) = each<(Text, Text)>(
+    ("--notes 10,20,30,40", "must be an odd number of notes from 3 to 25, not 4"),
+    ("--notes 10,20,1000001", "note 3 {not_a_note}"),
+    ("--notes -10,20,30", "note 1 {not_a_note}"),
+    ("--notes=", "note 1 {not_a_note}"),
+    ("--notes 10,11,12", "the middle melon can't be told from another at this tolerance"),
+  )
+  with_game(() => {
+    expect run_command(arguments, input: "quit\n")
+      == CommandResult { exit_code: 2, stderr: "thump: --notes: {message} (see --help)\n" }
+  })
+}
+
+test "notes can't go with a size or a seed, even the usual size" with scenarios {
+  arguments = each(
+    "--notes 10,20,30 --melons 3",
+    "--melons 7 --notes 10,20,30,40,50,60,70",
+    "--notes 10,20,30 --seed 0",
+  )
+  with_game(() => {
+    expect run_command(arguments, input: "quit\n") == CommandResult {
+      exit_code: 2,
+      stderr: "thump: --notes can't go with --melons or --seed (see --help)\n",
+    }
+  })
+}
+
+test "--help lists --notes, and the usual size" with scenarios {
+  with_game(() => {
+    help = run_command("--help").stdout
+    expect help.contains("\n  --notes LIST ") and help.contains("({usual_size} by default)")
+  })
+}
+
 type Move = thump(Melon, Melon) | why(Melon, Melon) | why_melon(Melon) | chart | hint
 
 fn line_for(move: Move) -> Text {
@@ -740,17 +814,16 @@ fn expect_pairs(edit text: Text, heading: Str, thumps: [Thump]) {
   expect next_paragraph(edit text) == expected
 }
 
-// Plays a whole game, and has a Reader check all that it prints. Returns the phrases that it read.
-fn play_and_read(options: Options, moves: [Move], pick: Melon) -> Set<Text> {
-  seed = options.seed else panic("the test's pile has no seed")
-  arguments = "--melons {options.melons} --tolerance {options.tolerance} --seed {seed}"
+// Plays a whole game with arguments that should deal this pile, and has a Reader check all that it
+// prints. Returns the phrases that it read.
+fn play_and_read(arguments: Str, pile: Pile, moves: [Move], pick: Melon) -> Set<Text> {
   run = run_command(arguments, input: moves.map(line_for).join("") + "pick {letter(pick)}\n")
   expect run.exit_code == 0 and run.stderr == ""
 
   var rest = copy run.stdout
   expect next_paragraph(edit rest) == "THUMP FOR THE MIDDLE MELON"
   var reader = Reader(next_paragraph(edit rest))
-  expect reader.heard.size == options.melons and reader.heard.tolerance == options.tolerance
+  expect reader.heard.size == pile.notes.size and reader.heard.tolerance == pile.tolerance
   expect next_paragraph(edit rest) == talk.help
 
   for move in moves {
@@ -763,7 +836,6 @@ fn play_and_read(options: Options, moves: [Move], pick: Melon) -> Set<Text> {
     }
   }
 
-  pile = deal(options.melons, options.tolerance, seed)
   expect reader.read_verdict(next_paragraph(edit rest), pick) == pile.notes
   expect next_paragraph(edit rest)
     .starts_with("The stallholder proves this pile in {stallholder.thumps_needed(pile)} ")
@@ -808,10 +880,12 @@ test "every phrase comes up in these games, and follows from the thumps" with sc
   with_game(() => {
     var phrases = Set<Text>()
     for seed in 0..48 {
-      options = Options { melons: 3 + 2 * (seed % 3), tolerance: seed % 4, seed: u64(seed) }
-      middle = deal(options.melons, options.tolerance, u64(seed)).middle
-      moves = random_moves(options.melons, seed / 2, u64(seed))
-      phrases.add_all(play_and_read(options, moves, if seed % 5 == 0 { 0 } else { middle }))
+      (melons, tolerance) = (3 + 2 * (seed % 3), seed % 4)
+      arguments = "--melons {melons} --tolerance {tolerance} --seed {seed}"
+      pile = deal(melons, tolerance, u64(seed))
+      moves = random_moves(melons, seed / 2, u64(seed))
+      pick = if seed % 5 == 0 { 0 } else { pile.middle }
+      phrases.add_all(play_and_read(arguments, pile, moves, pick))
     }
 
     expected = """
@@ -836,11 +910,9 @@ test "all that any game prints follows from its thumps" (
   pick: u8?,
 ) with scenarios {
   with_game(() => {
-    melon = if pick is some(n) { Int(n) % melons } else { deal(melons, tolerance, seed).middle }
-    _ = play_and_read(
-      Options { melons, tolerance, seed },
-      random_moves(melons, thumps, seed),
-      melon,
-    )
+    arguments = "--melons {melons} --tolerance {tolerance} --seed {seed}"
+    pile = deal(melons, tolerance, seed)
+    melon = if pick is some(n) { Int(n) % melons } else { pile.middle }
+    _ = play_and_read(arguments, pile, random_moves(melons, thumps, seed), melon)
   })
 }
