@@ -717,6 +717,85 @@ test "notes that are set by hand play just as a seed's do, but for the last line
   })
 }
 
+test "notes may be far apart, and come back without leading zeros" with scenarios {
+  lines = "ab, cb, hint, ac, pick c"
+  with_game(() => {
+    expect after_the_welcome("--tolerance 10 --notes 1000000,0,0500", lines) == """
+      Thump 1: Tink, tonk. A is higher than B.
+
+      Thump 2: Tink, tonk. C is higher than B.
+        Still in the running: A and C.
+
+      "I'd try A and C," says the stallholder.
+
+      Thump 3: Tink, tonk. A is higher than C.
+        That settles it: C must have the middle note.
+
+      PROVED in 3 thumps. The middle melon had to be C.
+      From low to high, the notes were:
+        B 0  [C 500]  A 1000000
+
+      The stallholder proves this pile in 3 thumps. It's a draw, and she tips her hat.
+
+      C must have the middle note.
+        B is lower: C >> B
+        A is higher: A >> C
+        That takes 2 of the 3 thumps.
+
+      This proof didn't need:
+        AB
+
+      This pile again: --notes 1000000,0,500 --tolerance 10
+
+      """
+  })
+}
+
+test "notes away from the middle may repeat" with scenarios {
+  lines = "ab, ad, cd, de, bd, pick c"
+  with_game(() => {
+    expect after_the_welcome("--notes 0,0,8,7,11", lines) == """
+      Thump 1: Tunk, tunk. A and B are too close to call.
+
+      Thump 2: Tonk, tink. A is lower than D.
+        So D is higher than B.
+
+      Thump 3: Tunk, tunk. C and D are too close to call.
+        So C is higher than A.
+
+      Thump 4: Tonk, tink. D is lower than E.
+        So E is higher than A, B and C.
+        Still in the running: B, C and D.
+
+      Thump 5: Tonk, tink. B is lower than D.
+        So C is higher than B.
+        Still in the running: C and D.
+
+      WRONG after 5 thumps. The middle melon was D, not C.
+      From low to high, the notes were:
+        A 0  B 0  D 7  [C 8]  E 11
+
+      The stallholder proves this pile in 8 thumps. She never guesses.
+
+      Your thumps don't settle C.
+        C could be higher than A, B and D.
+
+      The stallholder finishes the job:
+        AC BC CE
+
+      D must have the middle note.
+        A is lower: D >> A
+        B is lower: D >> A ~ B
+        C is higher: C ~ E >> D
+        E is higher: E >> D
+        That takes 4 of the 8 thumps.
+
+      This pile again: --notes 0,0,8,7,11 --tolerance 3
+
+      """
+  })
+}
+
 test "a friend who leaves without a pick isn't shown the notes" with scenarios {
   lines = each("ab, ac, hint, quit", "ab, ac, hint")
   with_game(() => {
@@ -733,6 +812,13 @@ test "a friend who leaves without a pick isn't shown the notes" with scenarios {
       This pile was set by hand.
 
       """
+  })
+}
+
+test "a lucky pick may be shown notes that I couldn't have given" with scenarios {
+  with_game(() => {
+    expect after_the_welcome("--notes 0,10,20", "pick b").contains("  [B -1]  A 0  C 20\n")
+    expect after_the_welcome("--notes 0,10,1000000", "ab, pick b").contains("[B 1000001]\n")
   })
 }
 
@@ -914,5 +1000,38 @@ test "all that any game prints follows from its thumps" (
     pile = deal(melons, tolerance, seed)
     melon = if pick is some(n) { Int(n) % melons } else { pile.middle }
     _ = play_and_read(arguments, pile, random_moves(melons, thumps, seed), melon)
+  })
+}
+
+// Notes in up to four bunches, from both ends of the range and between. No seed deals such a pile.
+fn bunched_notes(size: PileSize, tolerance: Tolerance, seed: u64) -> List<Int> {
+  var rng = random.new(seed), notes = List<Int>()
+  bunches = rng.between(1, 4)
+  width = rng.between(1, size) * (tolerance + 1)
+  for _ in 0..size {
+    start = [0, 1_000_000 - width, 500_000, width][rng.below(bunches)]
+    notes.push(start + rng.between(0, width))
+  }
+
+  notes
+}
+
+test "all that a game with --notes prints follows from its thumps" (
+  melons: PileSize,
+  tolerance: Tolerance,
+  seed: u64,
+  thumps: FewThumps,
+  pick: u8?,
+) with scenarios {
+  notes = bunched_notes(melons, tolerance, seed)
+  arguments = "--notes {notes.map(note => "{note}").join(",")} --tolerance {tolerance}"
+  with_game(() => {
+    if Pile.of(notes, tolerance) is some(pile) {
+      melon = if pick is some(n) { Int(n) % melons } else { pile.middle }
+      _ = play_and_read(arguments, pile, random_moves(melons, thumps, seed), melon)
+    } else {
+      run = run_command(arguments, input: "pick a\n")
+      expect run.exit_code == 2 and run.stdout == "" and run.stderr.contains("can't be told")
+    }
   })
 }
