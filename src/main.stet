@@ -145,13 +145,15 @@ fn deal_and_play(options: Options) uses Stdin, Console, Random {
   // for. Either has the tolerance that was asked for.
   claim before play(game) {
     if options.notes is some(list) {
-      last stock.pile_from(list, options.tolerance) returned pile
-        and identical(game.hidden_pile(), pile)
+      stock.spells(list, game.hidden_pile().notes)
+        and game.hidden_pile().tolerance == options.tolerance
     } else {
       last deal(options.melons else usual_size, options.tolerance) returned pile
         and identical(game.hidden_pile(), pile)
     }
   }
+
+  claim before deal(_, _, seed) { options.seed is none or options.seed == seed }
 
   // It starts from a blank chart, and nothing is added to that behind the player's back.
   claim before play(game) {
@@ -178,7 +180,7 @@ fn deal_and_play(options: Options) uses Stdin, Console, Random {
 
 fn main() -> u8 {
   claim if io.read_stdin_line failed { result == 1 }
-  claim if stock.pile_from failed { result == 2 }
+  claim if stock.pile_from failed { result == 2 and play never called }
   claim if cli.read returned _
       and stock.pile_from never failed
       and io.read_stdin_line never failed {

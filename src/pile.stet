@@ -50,21 +50,32 @@ pub spec fn is_distinguishable(notes: [Int], tolerance: Int, melon: Int) -> Bool
   }
 }
 
+// These notes have a middle melon that can be told from each of the others.
+pub spec fn is_fair(notes: [Int], tolerance: Int) -> Bool {
+  any melon in 0..notes.size {
+    is_middle(notes, melon) and is_distinguishable(notes, tolerance, melon)
+  }
+}
+
+proof fn middles_share_a_note(notes: [Int], a: Int, b: Int) {
+  require notes.size % 2 == 1, is_middle(notes, a), is_middle(notes, b)
+  claim notes[a] == notes[b]
+
+  melons = range_list(0, notes.size)
+  low = min(notes[a], notes[b])
+  high = max(notes[a], notes[b])
+  prove if low < high {
+    melons.count(other => notes[other] > low) + melons.count(other => notes[other] < high)
+      >= notes.size
+  }
+}
+
 // A pile has just one right answer.
 pub proof fn has_one_middle(pile: Pile, melon: Int) {
   require is_middle(pile.notes, melon)
   claim melon == pile.middle
 
-  notes = pile.notes
-  melons = range_list(0, notes.size)
-  low = min(notes[melon], notes[pile.middle])
-  high = max(notes[melon], notes[pile.middle])
-  prove if low < high {
-    melons.count(other => notes[other] > low) + melons.count(other => notes[other] < high)
-      >= notes.size
-  }
-
-  prove notes[melon] == notes[pile.middle]
+  middles_share_a_note(pile.notes, melon, pile.middle)
 }
 
 // Any notes that sound like a pile's, pair for pair, have the same middle melon.
@@ -111,9 +122,17 @@ fn sounds_differ(notes: [Int], tolerance: Tolerance, a: Melon, b: Melon) -> Bool
 // Returns none unless the notes have a middle melon that can be told from each of the others.
 pub fn Pile.of(take notes: List<Int>, tolerance: Tolerance) -> Pile? {
   claim if result is some(pile) { pile.notes == old notes and pile.tolerance == tolerance }
+  claim (result is not none)
+    == (PileSize.of(old notes.size) is not none and is_fair(old notes, tolerance))
 
   melons = all_melons(try PileSize.of(notes.size))
   middle = try melons.find_where(melon => has_middle_note(notes, melon))
+  prove every melon in 0..notes.size {
+    if is_middle(notes, melon) { notes[melon] == notes[middle] }
+  } by {
+    middles_share_a_note(notes, melon, middle)
+  }
+
   if melons.any(other => other != middle and not sounds_differ(notes, tolerance, middle, other)) {
     return none
   }

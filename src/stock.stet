@@ -1,6 +1,6 @@
 // A pile that's set by hand, from a list of notes such as "112,115,110".
 import ./ear { Tolerance }
-import ./pile { Pile, PileSize }
+import ./pile { Pile, PileSize, is_fair }
 
 const max_note = 1_000_000
 
@@ -18,7 +18,20 @@ pub BadList is Shown {
   }
 }
 
+// Between its commas, the list has just these notes, in this order and in digits alone.
+pub spec fn spells(list: Str, notes: [Int]) -> Bool {
+  words = list.split(',').list()
+  words.size == notes.size and every at in 0..notes.size {
+    words[at].parse_digits(10) == notes[at] and 0 <= notes[at] <= 1_000_000
+  }
+}
+
 fn parse_notes(list: Str) -> List<Int> {
+  claim if succeeds { spells(list, result) }
+  claim every given: [Int] {
+    if spells(list, given) { succeeds and result == given }
+  }
+
   var notes = List<Int>()
   for at, word in list.split(',').list() {
     note = word.parse_digits_max(10, max_note) else fail BadList.bad_note(at + 1)
@@ -31,6 +44,15 @@ fn parse_notes(list: Str) -> List<Int> {
 // Takes the notes as they stand. Like any pile, they need a middle melon that can be told from each
 // of the others, but they needn't have one that sounds like it.
 pub fn pile_from(list: Str, tolerance: Tolerance) -> Pile {
+  claim if succeeds { spells(list, result.notes) and result.tolerance == tolerance }
+
+  // No list is refused without cause.
+  claim every given: [Int] {
+    if spells(list, given) and 3 <= given.size <= 25 and given.size % 2 == 1 {
+      succeeds == is_fair(given, tolerance)
+    }
+  }
+
   notes = parse_notes(list)
   if PileSize.of(notes.size) is none { fail BadList.bad_count(notes.size) }
   Pile.of(notes, tolerance) else fail BadList.unclear_middle
