@@ -9,8 +9,14 @@ for a in $melons; do
   printf 'chart\nhint\nwhy %s\n' "$a"
 done > moves
 
-for tolerance in 0 1 1000; do
-  play() { "$PROGRAM" --melons 25 --tolerance "$tolerance" --seed 18446744073709551615; }
+seeded='--melons 25 --seed 18446744073709551615'
+widest="--notes $(seq -f %.0f -s , 0 40000 920000),1000000"
+# Each of these sounds like its neighbors, and like no other.
+closest="--notes $(seq -f %.0f -s , 1000000 -1000 976000)"
+
+for options in "$seeded --tolerance 0" "$seeded --tolerance 1" "$seeded --tolerance 1000" \
+  "$widest --tolerance 0" "$closest --tolerance 1000"; do
+  play() { "$PROGRAM" $options; }
   middle=$(play < moves | sed -n 's/.*That settles it: \(.\) .*/\1/p')
   { cat moves; echo "pick $middle"; } | play > out
   grep -q "^PROVED in 300 thumps. The middle melon had to be $middle" out
