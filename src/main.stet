@@ -178,6 +178,22 @@ fn deal_and_play(options: Options) uses Stdin, Console, Random {
   finish(game, pick, origin)
 }
 
+fn was_given(option: Str) -> Bool uses Env {
+  Env.args().any(argument => argument.cut('=').0 == option)
+}
+
+// The parser may stop before it comes to the rules for --notes, at a bad value for an option that
+// can't go with it, or at the pieces of a list that the shell has split.
+fn blaming_the_notes(take error: cli.Error) -> cli.Error uses Env {
+  if not was_given("--notes") { return error }
+  if was_given("--melons") or was_given("--seed") {
+    return cli.invalid("thump", "--notes can't go with --melons or --seed")
+  }
+
+  if error.reason is not :no_operands { return error }
+  cli.invalid("thump", "--notes takes just one list, with commas and no spaces")
+}
+
 fn main() -> u8 {
   claim if io.read_stdin_line failed { result == 1 }
   claim if stock.pile_from failed { result == 2 and play never called }
@@ -190,7 +206,7 @@ fn main() -> u8 {
   claim never uses deal except [deal_and_play]
   claim never uses stock.pile_from except [deal_and_play]
 
-  options = cli.read<Options>("thump") catch e { return cli.report(e) }
+  options = cli.read<Options>("thump") catch e { return cli.report(blaming_the_notes(e)) }
   deal_and_play(options) catch e {
     return match e {
       BadList(problem) => cli.report(cli.invalid("thump", "--notes: {problem}"))

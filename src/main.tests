@@ -842,12 +842,32 @@ test "notes can't go with a size or a seed, even the usual size" with scenarios 
     "--notes 10,20,30 --melons 3",
     "--melons 7 --notes 10,20,30,40,50,60,70",
     "--notes 10,20,30 --seed 0",
+    "--melons 4 --notes 10,20,30,40",
+    "--notes=10,20,30 --seed=x",
   )
   with_game(() => {
     expect run_command(arguments, input: "quit\n") == CommandResult {
       exit_code: 2,
       stderr: "thump: --notes can't go with --melons or --seed (see --help)\n",
     }
+  })
+}
+
+test "a list that the shell has split at its spaces is a bad list too" with scenarios {
+  arguments = each("--notes 10, 20, 30", "--notes 10 20 30", "--notes=10,20,30 ,40,50")
+  with_game(() => {
+    expect run_command(arguments, input: "quit\n") == CommandResult {
+      exit_code: 2,
+      stderr: "thump: --notes takes just one list, with commas and no spaces (see --help)\n",
+    }
+  })
+}
+
+test "--notes isn't blamed for other mistakes" with scenarios {
+  arguments = each("10 20 30", "--melons 4", "--notes 10,20,30 --tolerance 1001")
+  with_game(() => {
+    run = run_command(arguments)
+    expect run.exit_code == 2 and not run.stderr.contains("--notes")
   })
 }
 
