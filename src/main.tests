@@ -4,7 +4,7 @@ import server/scenarios { CommandResult, run_command }
 import ./chart { Thump }
 import ./command { name }
 import ./ear { Sound }
-import ./model { chart_after, model_sound }
+import ./model { chart_after, model_refusal, model_sound }
 import ./reader { Reader, letter }
 
 fn with_game(scene: fn()) { scenarios.run(main, autostart: false, scene) }
@@ -1076,6 +1076,26 @@ fn bunched_notes(size: PileSize, tolerance: Tolerance, seed: u64) -> List<Int> {
   notes
 }
 
+fn arguments_for(notes: [Int], tolerance: Tolerance) -> Text {
+  "--notes {notes.map(note => "{note}").join(",")} --tolerance {tolerance}"
+}
+
+test "any list is either played, or refused for the melons that are at fault" with scenarios {
+  size = 2 * each(1..=12) + 1
+  tolerance = each(0, 1, 3, 1000)
+  with_game(() => {
+    for seed in 0..20 {
+      notes = bunched_notes(size, tolerance, u64(seed))
+      run = run_command(arguments_for(notes, tolerance))
+      if model_refusal(notes, tolerance) is some(message) {
+        expect run == refusal(message)
+      } else {
+        expect run.exit_code == 0 and run.stderr == ""
+      }
+    }
+  })
+}
+
 test "all that a game with --notes prints follows from its thumps" (
   melons: PileSize,
   tolerance: Tolerance,
@@ -1084,14 +1104,14 @@ test "all that a game with --notes prints follows from its thumps" (
   pick: u8?,
 ) with scenarios {
   notes = bunched_notes(melons, tolerance, seed)
-  arguments = "--notes {notes.map(note => "{note}").join(",")} --tolerance {tolerance}"
+  arguments = arguments_for(notes, tolerance)
   with_game(() => {
     if Pile.of(notes, tolerance) is some(pile) {
       melon = if pick is some(n) { Int(n) % melons } else { pile.middle }
       _ = play_and_read(arguments, pile, random_moves(melons, thumps, seed), melon)
     } else {
-      run = run_command(arguments, input: "pick a\n")
-      expect run.exit_code == 2 and run.stdout == "" and run.stderr.contains("can't be told")
+      message = model_refusal(notes, tolerance) else panic("a fair list was refused")
+      expect run_command(arguments, input: "pick a\n") == refusal(message)
     }
   })
 }

@@ -10,6 +10,28 @@ pub fn model_sound(first: Int, second: Int, tolerance: Int) -> Sound {
   :too_close
 }
 
+// What an odd list of notes has to be refused with, or none if it has to be accepted.
+pub fn model_refusal(notes: [Int], tolerance: Int) -> Text? {
+  middle_note = notes.sorted()[notes.size / 2]
+  middle_sounds = notes.map(other => model_sound(middle_note, other, tolerance))
+  var middles = List<Char>(), doubles = List<Char>()
+  for melon, note in notes {
+    letter = Char(u8(melon) + 'A')
+    if note == middle_note {
+      middles.push(letter)
+    } else if notes.map(other => model_sound(note, other, tolerance)) == middle_sounds {
+      doubles.push(letter)
+    }
+  }
+
+  if middles is [first, second, ..] {
+    return "{first} and {second} share the middle note, so no tolerance can tell them apart"
+  }
+
+  double = try doubles.first()
+  "the middle melon, {middles[0]}, can't be told from {double} at a tolerance of {tolerance}"
+}
+
 // The chart after thumping these pairs of a pile with these notes.
 pub fn chart_after(notes: [Int], tolerance: Tolerance, pairs: [(Int, Int)]) -> Chart {
   var chart = Chart(notes.size, tolerance)
