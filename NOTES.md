@@ -1,11 +1,7 @@
 # Notes
 
 ## Open questions about the spec
-- Should `--notes` deal a pile whose middle melon can't be told from another, such as `5,5,5` or
-  `10,11,12`? The ticket for it says that any list is dealt as it stands. But SPEC.md and rule 5 say
-  that no such pile is dealt, and the ticket doesn't lift that. So just those lists are refused, as a
-  bad option. To allow them, we'd need to say how a game ends when no thumps can prove a pick, and
-  which melon is the middle one when several share its note.
+There are none.
 
 ## Rules that must always hold
 1. The notes and my ear's tolerance never change during a game, and every thump tells the truth
@@ -25,6 +21,8 @@
 11. The stallholder's finishing thumps never change my grade or my count.
 12. A game with `--notes` is played on exactly the notes that I gave, in that order.
 13. Without `--notes`, a seed deals the pile that it always has, and the game is the same.
+14. The two melons that a refusal names really can't be told apart at that tolerance, and one of them
+    has the middle note. They're said to share it only if they do.
 
 ## Other rules
 - The tolerance is announced. The chart reasons with it, and with the fact that notes are whole numbers.
@@ -41,7 +39,8 @@
 - `--notes` is refused beside `--melons` or `--seed`, even if they agree with it. If it's given twice,
   the last list counts, as with any option.
 - A note in `--notes` may have leading zeros. The message for a bad list names its first bad note by
-  position, or else the wrong count, or else says that the middle melon can't be told from another.
+  position, or else the wrong count, or else the first two melons in the alphabet that share the middle
+  note, or else the middle melon and the first in the alphabet that it can't be told from.
 - The other notes shown for a lucky pick may be below 0 or above 1000000.
 - After a pick, the last line of a game with `--notes` gives them in my order, without leading zeros,
   and the tolerance. Without a pick, it says only that the pile was set by hand.

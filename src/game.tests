@@ -3,7 +3,7 @@ import ./model { SharpEar, fitting_piles, model_sound }
 import ./pile { PileSize, deal }
 
 fn game_after(notes: [Int], tolerance: Tolerance, pairs: [(Melon, Melon)]) -> Game {
-  var game = Game(Pile.of(notes, tolerance) else panic("the test's pile isn't fair"))
+  var game = Game(Pile(notes, tolerance))
   for (first, second) in pairs { _ = game.thump(first, second) }
   game
 }

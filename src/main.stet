@@ -14,6 +14,8 @@ import ./pile { Melon, Pile, PileSize, deal }
 const usual_size = 7
 
 // Thump for the Middle Melon: find the melon with the middle note, by ear.
+// In any pile, the middle melon must be one that can be told from each of the others:
+// either the two sound different, or a third melon differs from just one of them.
 data Options {
   melons: PileSize?,  // how many melons are in the pile, an odd number from 3 to 25 (7 by default)
   tolerance: Tolerance = 3,  // the widest gap between notes that is too close to call
@@ -209,7 +211,8 @@ fn main() -> u8 {
   options = cli.read<Options>("thump") catch e { return cli.report(blaming_the_notes(e)) }
   deal_and_play(options) catch e {
     return match e {
-      BadList(problem) => cli.report(cli.invalid("thump", "--notes: {problem}"))
+      BadList(problem) =>
+        cli.report(cli.invalid("thump", system.unquoted_line("--notes: {problem}")))
       io.Error(problem) => io.report(1, "thump: {problem}")
     }
   }

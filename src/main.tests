@@ -1106,12 +1106,12 @@ test "all that a game with --notes prints follows from its thumps" (
   notes = bunched_notes(melons, tolerance, seed)
   arguments = arguments_for(notes, tolerance)
   with_game(() => {
-    if Pile.of(notes, tolerance) is some(pile) {
+    if model_refusal(notes, tolerance) is some(message) {
+      expect run_command(arguments, input: "pick a\n") == refusal(message)
+    } else {
+      pile = Pile(notes, tolerance) catch flaw { panic("a fair list was refused: {flaw}") }
       melon = if pick is some(n) { Int(n) % melons } else { pile.middle }
       _ = play_and_read(arguments, pile, random_moves(melons, thumps, seed), melon)
-    } else {
-      message = model_refusal(notes, tolerance) else panic("a fair list was refused")
-      expect run_command(arguments, input: "pick a\n") == refusal(message)
     }
   })
 }

@@ -119,23 +119,34 @@ fn sounds_differ(notes: [Int], tolerance: Tolerance, a: Melon, b: Melon) -> Bool
   notes.any(third => hear(notes[a], third, tolerance) != hear(notes[b], third, tolerance))
 }
 
-// Returns none unless the notes have a middle melon that can be told from each of the others.
-pub fn Pile.of(take notes: List<Int>, tolerance: Tolerance) -> Pile? {
-  claim if result is some(pile) { pile.notes == old notes and pile.tolerance == tolerance }
-  claim (result is not none)
-    == (PileSize.of(old notes.size) is not none and is_fair(old notes, tolerance))
+// Why some notes can't be a pile.
+pub type Flaw =
+  | bad_count(Int)
+  | shared_middle(Melon, Melon)
+  | unclear_middle(middle: Melon, double: Melon, tolerance: Tolerance)
 
-  melons = all_melons(try PileSize.of(notes.size))
-  middle = try melons.find_where(melon => has_middle_note(notes, melon))
+// Fails unless the notes have a middle melon that can be told from each of the others.
+pub fn Pile.new(take notes: List<Int>, tolerance: Tolerance) -> Pile {
+  claim if succeeds { result.notes == old notes and result.tolerance == tolerance }
+  claim succeeds == (PileSize.of(old notes.size) is not none and is_fair(old notes, tolerance))
+
+  melons = all_melons(PileSize.of(notes.size) else fail Flaw.bad_count(notes.size))
+  middle = melons.find_where(melon => has_middle_note(notes, melon))
+    else panic("some melon has to have the middle note")
   prove every melon in 0..notes.size {
     if is_middle(notes, melon) { notes[melon] == notes[middle] }
   } by {
     middles_share_a_note(notes, melon, middle)
   }
 
-  if melons.any(other => other != middle and not sounds_differ(notes, tolerance, middle, other)) {
-    return none
+  if melons.find_where(other => other != middle and notes[other] == notes[middle]) is some(twin) {
+    fail Flaw.shared_middle(middle, twin)
   }
+
+  first_double = melons.find_where(
+    other => other != middle and not sounds_differ(notes, tolerance, middle, other)
+  )
+  if first_double is some(double) { fail Flaw.unclear_middle(middle, double, tolerance) }
 
   Pile { notes, tolerance, middle }
 }
@@ -159,6 +170,7 @@ pub fn deal(size: PileSize, tolerance: Tolerance, seed: u64) -> Pile {
   loop {
     var notes = List<Int>()
     for _ in 0..size { notes.push(rng.between(lowest, lowest + spread)) }
-    if Pile.of(notes, tolerance) is some(pile) and pile.is_worth_playing() { return pile }
+    pile = Pile(notes, tolerance) catch _ { continue }
+    if pile.is_worth_playing() { return pile }
   }
 }

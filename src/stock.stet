@@ -1,19 +1,21 @@
 // A pile that's set by hand, from a list of notes such as "112,115,110".
+import ./command { name }
 import ./ear { Tolerance }
-import ./pile { Pile, PileSize, is_fair }
+import ./pile { Flaw, Pile, is_fair }
 
 const max_note = 1_000_000
 
 // A note's position counts from 1.
-pub type BadList = bad_note(position: Int) | bad_count(Int) | unclear_middle
+pub type BadList = bad_note(position: Int) | bad_pile(Flaw)
 
 pub BadList is Shown {
-  fn text(self) -> LogLine {
+  fn text(self) -> Text {
     match self {
       :bad_note(position) =>
         "note {position} must be a whole number from 0 to {max_note}, in digits alone"
-      :bad_count(count) => "must be an odd number of notes from 3 to 25, not {count}"
-      :unclear_middle => "the middle melon can't be told from another at this tolerance"
+      :bad_pile(:bad_count(count)) => "must be an odd number of notes from 3 to 25, not {count}"
+      :bad_pile(:shared_middle(first, second)) => "{name(first)} and {name(second)} share the middle note, so no tolerance can tell them apart"
+      :bad_pile(:unclear_middle(middle, double, tolerance)) => "the middle melon, {name(middle)}, can't be told from {name(double)} at a tolerance of {tolerance}"
     }
   }
 }
@@ -54,6 +56,5 @@ pub fn pile_from(list: Str, tolerance: Tolerance) -> Pile {
   }
 
   notes = parse_notes(list)
-  if PileSize.of(notes.size) is none { fail BadList.bad_count(notes.size) }
-  Pile.of(notes, tolerance) else fail BadList.unclear_middle
+  Pile(notes, tolerance) catch flaw { fail BadList.bad_pile(flaw) }
 }

@@ -29,14 +29,17 @@ test "the count is odd, from 3 to 25" {
   if count is 3 | 5 | 7 | 9 | 11 | 13 | 15 | 17 | 19 | 21 | 23 | 25 {
     expect pile_from(list, 3).notes.size == count
   } else {
-    expect pile_from(list, 3) fails BadList.bad_count(count)
+    expect pile_from(list, 3) fails BadList.bad_pile(:bad_count(count))
   }
 }
 
 test "whether the middle melon can be told from the others depends on the tolerance" {
   expect pile_from("10,11,12", 1).middle == 1
-  expect pile_from("10,11,12", 2) fails :unclear_middle
-  expect pile_from(each("5,5,5", "0,5,5", "0,9,9,20,30"), each(0, 3)) fails :unclear_middle
+  expect pile_from("10,11,12", 2) fails :bad_pile(:unclear_middle(1, 0, 2))
+
+  tolerance = each(0, 3)
+  expect pile_from("5,5,5", tolerance) fails :bad_pile(:shared_middle(0, 1))
+  expect pile_from(each("0,5,5", "0,9,9,20,30"), tolerance) fails :bad_pile(:shared_middle(1, 2))
 }
 
 type SmallNote = Int where 0 <= it <= 9
@@ -50,7 +53,9 @@ test "a list is refused only if another melon sounds just as the middle one does
   sounds = notes.map(note => notes.map(other => model_sound(note, other, tolerance)))
   if sounds.count(row => row == middle_sounds) == 1 {
     expect pile_from(list, tolerance).notes == notes.map(note => Int(note))
+  } else if notes.count(note => note == notes.sorted()[2]) > 1 {
+    expect pile_from(list, tolerance) fails :bad_pile(:shared_middle(_, _))
   } else {
-    expect pile_from(list, tolerance) fails :unclear_middle
+    expect pile_from(list, tolerance) fails :bad_pile(:unclear_middle(_, _, _))
   }
 }

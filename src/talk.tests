@@ -34,7 +34,7 @@ test "a tie is reported once" {
 
 // Picks the middle of three melons that all sound different, after these thumps.
 fn ending_after(pairs: [(Melon, Melon)]) -> Ending {
-  var game = Game(Pile.of([0, 10, 20], 3) else panic("the test's pile isn't fair"))
+  var game = Game(Pile([0, 10, 20], 3))
   for (first, second) in pairs { _ = game.thump(first, second) }
   game.pick(1)
 }
