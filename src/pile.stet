@@ -125,10 +125,38 @@ pub type Flaw =
   | shared_middle(Melon, Melon)
   | unclear_middle(middle: Melon, double: Melon, tolerance: Tolerance)
 
+// The notes really have this flaw, and it names the first melons that it could.
+pub spec fn Flaw.is_true_of(self, notes: [Int], tolerance: Int) -> Bool {
+  match self {
+    :bad_count(count) => count == notes.size and not (3 <= count <= 25 and count % 2 == 1)
+    :shared_middle(first, second) => is_middle(notes, first)
+      and first < second < notes.size
+      and notes[first] == notes[second]
+      and every earlier in 0..second { earlier == first or notes[earlier] != notes[first] }
+    :unclear_middle(middle, double, named_tolerance) => is_middle(notes, middle)
+      and 0 <= double < notes.size
+      and double != middle
+      and named_tolerance == tolerance
+      and not can_tell_apart(notes, tolerance, middle, double)
+      and (every other in 0..notes.size { other == middle or notes[other] != notes[middle] })
+      and every earlier in 0..double {
+        earlier == middle or can_tell_apart(notes, tolerance, middle, earlier)
+      }
+  }
+}
+
 // Fails unless the notes have a middle melon that can be told from each of the others.
 pub fn Pile.new(take notes: List<Int>, tolerance: Tolerance) -> Pile {
   claim if succeeds { result.notes == old notes and result.tolerance == tolerance }
   claim succeeds == (PileSize.of(old notes.size) is not none and is_fair(old notes, tolerance))
+  claim if fails flaw { flaw.is_true_of(old notes, tolerance) }
+
+  // Nobody is told to give up on tolerances if one would do, or sent to try others if none would.
+  claim if fails :shared_middle(first, second) {
+    every other: Tolerance { not can_tell_apart(old notes, other, first, second) }
+  }
+
+  claim if fails :unclear_middle(_, _, _) { is_fair(old notes, 0) }
 
   melons = all_melons(PileSize.of(notes.size) else fail Flaw.bad_count(notes.size))
   middle = melons.find_where(melon => has_middle_note(notes, melon))

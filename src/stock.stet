@@ -55,6 +55,11 @@ pub fn pile_from(list: Str, tolerance: Tolerance) -> Pile {
     }
   }
 
+  // What's said to be wrong with a pile is true of the notes that were given.
+  claim every given: [Int] {
+    if spells(list, given) and fails { fails :bad_pile(flaw) and flaw.is_true_of(given, tolerance) }
+  }
+
   notes = parse_notes(list)
   Pile(notes, tolerance) catch flaw { fail BadList.bad_pile(flaw) }
 }
