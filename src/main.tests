@@ -815,6 +815,24 @@ test "a friend who leaves without a pick isn't shown the notes" with scenarios {
   })
 }
 
+test "a lucky verdict says why its other notes count, whether or not they'd be dealt"
+    with scenarios {
+  (notes, lines, lineup, other_notes, exit_code) = each(
+    ("112,115,110", "ab, ac, pick a", "[A 109]  C 110  B 112", "109,112,110", 2),
+    ("20,10,30", "ab, pick a", "B 10  C 30  [A 31]", "31,10,30", 0),
+  )
+  with_game(() => {
+    expect run_command("--notes {other_notes}").exit_code == exit_code
+    expect after_the_welcome("--notes {notes}", lines).contains("""
+      For all you heard, they could have been:
+        {lineup}
+      Only your thumps count toward a proof, even if that pile would never be dealt.
+
+      The stallholder proves
+      """)
+  })
+}
+
 test "a lucky pick may be shown notes that I couldn't have given" with scenarios {
   with_game(() => {
     expect after_the_welcome("--notes 0,10,20", "pick b").contains("  [B -1]  A 0  C 20\n")
