@@ -412,6 +412,16 @@ fn Reader.read_notes(self, lineup: Str, pick: Int) -> List<Int> {
 
 fn middle_note(notes: [Int]) -> Int { notes.sorted()[notes.size / 2] }
 
+// Notes that are held against a pick have to make it wrong. They needn't be a pile that could be
+// dealt, so they have to come with the reason that they count.
+fn Reader.read_other_notes(self, text: Str, pick: Int) {
+  (lineup, reason) = text.cut_last('\n')
+  expect reason == "Only your thumps count toward a proof, even if that pile would never be dealt."
+
+  notes = @read_notes(lineup, pick)
+  expect notes[pick] != middle_note(notes)
+}
+
 // Returns the notes that were revealed.
 pub fn Reader.read_verdict(edit self, reply: Str, pick: Int) -> List<Int> {
   some([grade, lineups]) =
@@ -431,8 +441,7 @@ pub fn Reader.read_verdict(edit self, reply: Str, pick: Int) -> List<Int> {
   } else {
     expect grade
       == "LUCKY after {thumps}. {letter(pick)} is the middle melon, but you hadn't proved it."
-    other_notes = @read_notes(imagined else panic("there are no other notes"), pick)
-    expect other_notes[pick] != middle_note(other_notes)
+    @read_other_notes(imagined else panic("there are no other notes"), pick)
   }
 
   expect (imagined is not none) == grade.starts_with("LUCKY")
