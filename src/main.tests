@@ -54,6 +54,7 @@ test "a lucky pick is shown notes that would have made it wrong" with scenarios 
         C 110  [A 112]  B 115
       For all you heard, they could have been:
         [A 109]  C 110  B 115
+      Only your thumps count toward a proof, even if that pile would never be dealt.
 
       The stallholder proves this pile in 3 thumps. She never guesses.
 
@@ -817,13 +818,14 @@ test "a friend who leaves without a pick isn't shown the notes" with scenarios {
 
 test "a lucky verdict says why its other notes count, whether or not they'd be dealt"
     with scenarios {
-  (notes, lines, lineup, other_notes, exit_code) = each(
-    ("112,115,110", "ab, ac, pick a", "[A 109]  C 110  B 112", "109,112,110", 2),
-    ("20,10,30", "ab, pick a", "B 10  C 30  [A 31]", "31,10,30", 0),
+  (notes, tolerance, lines, lineup, other_notes, exit_code) = each(
+    ("112,115,110", 3, "ab, ac, pick a", "[A 109]  C 110  B 112", "109,112,110", 2),
+    ("20,10,30", 3, "ab, pick a", "B 10  C 30  [A 31]", "31,10,30", 2),
+    ("20,10,30", 0, "ab, pick a", "B 10  C 30  [A 31]", "31,10,30", 0),
   )
   with_game(() => {
-    expect run_command("--notes {other_notes}").exit_code == exit_code
-    expect after_the_welcome("--notes {notes}", lines).contains("""
+    expect run_command("--notes {other_notes} --tolerance {tolerance}").exit_code == exit_code
+    expect after_the_welcome("--notes {notes} --tolerance {tolerance}", lines).contains("""
       For all you heard, they could have been:
         {lineup}
       Only your thumps count toward a proof, even if that pile would never be dealt.

@@ -162,6 +162,7 @@ pub fn verdict(ending: Ending) -> Text {
       {notes}
       For all you heard, they could have been:
       {lineup(counterexample, ending.pick)}
+      Only your thumps count toward a proof, even if that pile would never be dealt.
       """
   }
 }
