@@ -160,6 +160,17 @@ expect talk.help.contains(
   "rank two melons\n  why A     show why a melon is out, or must be the middle one\n  hint "
 )
 
+test "the chart is promised only rankings and sounds, in the welcome and in help" with scenarios {
+  with_game(() => {
+    printed = run_command("--notes 20,10,12,14,30", input: "ab\nbc\ncd\nchart\nhelp\n").stdout
+
+    // A can't sound lower than D, but that pair looks like A and E, of which nothing is known.
+    expect printed.contains("\n  A  \\  >> >  .  .       2       0\n")
+    promise = "  chart     show every ranking and sound that follows (or just press Enter)"
+    expect printed.lines().filter(line => line.starts_with("  chart ")) == [promise, promise]
+  })
+}
+
 test "why for one melon is free, and refuses a bad letter as pick does" with scenarios {
   with_game(() => {
     expect play_three("why a\nwhy d\nwhy\nwhy 1\nab\n") == """
