@@ -1002,6 +1002,7 @@ fn play_and_read(arguments: Str, pile: Pile, moves: [Move], pick: Melon) -> Set<
   var reader = Reader(next_paragraph(edit rest))
   expect reader.heard.size == pile.notes.size and reader.heard.tolerance == pile.tolerance
   expect next_paragraph(edit rest) == talk.help
+  reader.read_commands(talk.help)
 
   for move in moves {
     match move {
