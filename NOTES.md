@@ -45,8 +45,6 @@ There are none.
 - After a pick, the last line of a game with `--notes` gives them in my order, without leading zeros,
   and the tolerance. Without a pick, it says only that the pile was set by hand.
 - Thumping a pair again isn't counted. A new pair is counted even if the chart knew how it would sound.
-- The grid shows each pair's ranking and sound, if they're known. It doesn't show that just one of the
-  three sounds has been ruled out.
 - For an unranked pair that's known to sound alike, `why` says that no melon differs from just one as
   soon as the chart knows how every other melon sounds beside each of the two. Until then it says to
   look for one, whatever the hidden notes are. A sound is known if it was thumped, or follows from

@@ -5,7 +5,7 @@ import ./chart { Thump }
 import ./command { name }
 import ./ear { Sound }
 import ./model { chart_after, model_refusal, model_sound }
-import ./reader { Reader, letter }
+import ./reader { Reader, letter, read_commands }
 
 fn with_game(scene: fn()) { scenarios.run(main, autostart: false, scene) }
 
@@ -1002,7 +1002,7 @@ fn play_and_read(arguments: Str, pile: Pile, moves: [Move], pick: Melon) -> Set<
   var reader = Reader(next_paragraph(edit rest))
   expect reader.heard.size == pile.notes.size and reader.heard.tolerance == pile.tolerance
   expect next_paragraph(edit rest) == talk.help
-  reader.read_commands(talk.help)
+  read_commands(talk.help)
 
   for move in moves {
     match move {

@@ -9,7 +9,6 @@ pub type Reader {
   pub readonly heard: Heard,
   told: Set<(Int, Int)> = Set(),  // The first melon was said to be higher than the second.
   middle_has: (Text, Text)? = none,  // The key said that this many are lower, and this many higher.
-  promised_all: Bool = false,  // The chart was said to show more than rankings and sounds.
   pub readonly phrases: Set<Text> = Set(),  // These were read, and so were put to the test.
 }
 
@@ -69,12 +68,11 @@ pub fn Reader.new(welcome: Str) -> Reader {
   Reader { heard: Heard(number(size), tolerance, []) }
 }
 
-// Reads what the list of commands promises of the chart. `read_row` holds each grid to that.
-pub fn Reader.read_commands(edit self, commands: Str) {
+// The list of commands has to promise of the chart just what `read_row` holds each grid to.
+pub fn read_commands(commands: Str) {
   some([_, promise, _]) = blanks(commands, "*  chart     show * (or just press Enter)\n*")
     else panic("can't read {commands}")
-  @promised_all = promise == "all that follows from your thumps"
-  expect @promised_all or promise == "every ranking and sound that follows"
+  expect promise == "every ranking and sound that follows"
 }
 
 fn read_sound(sentence: Str, first: Int, second: Int) -> Sound {
@@ -343,7 +341,6 @@ fn Reader.read_row(edit self, line: Str, row: Int) -> List<Text> {
     (ranking, sound, _) = mark_meaning(symbol)
     @read_ranking(row, ranking, column)
     expect @heard.sound(row, column) == sound
-    if @promised_all and symbol == "." { expect @heard.least[row][column] is none }
     marks.push(symbol)
   }
 

@@ -7,7 +7,7 @@ import ./stallholder { Advice }
 
 pub const help = """
     A B       thump two melons (AB will do)
-    chart     show all that follows from your thumps (or just press Enter)
+    chart     show every ranking and sound that follows (or just press Enter)
     why A B   show the thumps that rank two melons
     why A     show why a melon is out, or must be the middle one
     hint      ask the stallholder what she'd do next
