@@ -4,23 +4,15 @@ import server/scenarios { CommandResult, run_command }
 import ./chart { Thump }
 import ./command { name }
 import ./ear { Sound }
+import ./games/transcript { run_game, three_melons }
 import ./model { chart_after, model_refusal, model_sound }
 import ./reader { Reader, letter, read_commands }
 
 fn with_game(scene: fn()) { scenarios.run(main, autostart: false, scene) }
 
-// Plays the pile whose notes are A 112, B 115 and C 110, and returns what's printed after the
-// welcome.
-fn play_three(input: Str) -> Text {
-  run = run_command("--melons 3 --seed 1", input: input)
-  expect run.exit_code == 0 and run.stderr == ""
-  (_, some(replies)) = run.stdout.cut_text("{talk.help}\n\n") else panic("there was no welcome")
-  replies.trim_suffix("\n\nThis pile again: --melons 3 --tolerance 3 --seed 1\n")
-}
-
 test "a proved pick" with scenarios {
   with_game(() => {
-    expect play_three("a b\nca\nthump B C\npick a\n") == """
+    expect run_game(three_melons, "a b, ca, thump B C, pick a").text() == """
       Thump 1: Tunk, tunk. A and B are too close to call.
 
       Thump 2: Tunk, tunk. C and A are too close to call.
@@ -46,7 +38,7 @@ test "a proved pick" with scenarios {
 
 test "a lucky pick is shown notes that would have made it wrong" with scenarios {
   with_game(() => {
-    expect play_three("c b\r\npick a") == """
+    expect run_game(three_melons, "c b, pick a").text() == """
       Thump 1: Tonk, tink. C is lower than B.
 
       LUCKY after 1 thump. A is the middle melon, but you hadn't proved it.
@@ -75,7 +67,7 @@ test "a lucky pick is shown notes that would have made it wrong" with scenarios 
 
 test "a wrong pick is final" with scenarios {
   with_game(() => {
-    expect play_three("pick b\npick a\n") == """
+    expect run_game(three_melons, "pick b, pick a").text() == """
       WRONG after 0 thumps. The middle melon was A, not B.
       From low to high, the notes were:
         C 110  A 112  [B 115]
@@ -99,7 +91,7 @@ test "a wrong pick is final" with scenarios {
 
 test "mistakes and repeats cost nothing" with scenarios {
   with_game(() => {
-    expect play_three("a a\npick d\nmelon\nab\nba\nac\n") == """
+    expect run_game(three_melons, "a a, pick d, melon, ab, ba, ac").text() == """
       That takes two different melons.
 
       There's no melon D. They go from A to C.
@@ -117,17 +109,27 @@ test "mistakes and repeats cost nothing" with scenarios {
   })
 }
 
+test "a line may end with CR LF, and the last one needn't end at all" with scenarios {
+  lines = ["c b", "", each("ab", "chart", "hint", "help", "why a", "pick a", "quit")]
+  newline = each("\n", "\r\n")
+  input = lines.join(newline) + each("", newline)
+  with_game(() => {
+    expect run_command(three_melons, input: input)
+      == run_command(three_melons, input: lines.join("\n"))
+  })
+}
+
 test "an empty line shows the chart" with scenarios {
   with_game(() => {
-    expect play_three("bc\n\n") == play_three("bc\nchart\n")
-    expect play_three("bc\n\n").contains("  B  .  \\  >>      1       0\n")
+    printed = run_game(three_melons, "bc, , ").text()  // The input is "bc\n\n".
+    expect printed == run_game(three_melons, "bc, chart").text()
+    expect printed.contains("  B  .  \\  >>      1       0\n")
   })
 }
 
 test "the chart shows a close call, even if one melon is at least as high" with scenarios {
   with_game(() => {
-    input = "ab\nac\nbc\nbd\nce\nde\nchart\nae\n"
-    printed = run_command("--tolerance 1 --seed 1", input: input).stdout
+    printed = run_game("--tolerance 1 --seed 1", "ab, ac, bc, bd, ce, de, chart, ae").text()
     expect printed.contains("A and E are too close to call.\n  The chart could have told you that.")
 
     // C and E were heard to sound alike, and it follows that A and E do too.
@@ -142,17 +144,16 @@ test "the chart shows a close call, even if one melon is at least as high" with 
 test "the chart doesn't promise that no melon is level with the middle one" with scenarios {
   with_game(() => {
     // With A level with B, and D with E, only C could have exactly 2 lower and 2 higher.
-    input = "ab\nde\nchart\npick c\n"
-    printed = run_command("--melons 5 --tolerance 0 --seed 7", input: input).stdout
+    printed = run_game("--melons 5 --tolerance 0 --seed 7", "ab, de, chart, pick c").text()
     expect printed.contains("LUCKY after 2 thumps")
     expect not printed.contains("has 2 lower and 2 higher")
   })
 }
 
 test "help lists the commands, and says nothing else" with scenarios {
-  input = each("help", "?")
+  line = each("help", "?")
   with_game(() => {
-    expect play_three(input) == "{talk.help}\n\nYou leave without a melon."
+    expect run_game(three_melons, line).text() == "{talk.help}\n\nYou leave without a melon."
   })
 }
 
@@ -173,7 +174,7 @@ test "the chart is promised only rankings and sounds, in the welcome and in help
 
 test "why for one melon is free, and refuses a bad letter as pick does" with scenarios {
   with_game(() => {
-    expect play_three("why a\nwhy d\nwhy\nwhy 1\nab\n") == """
+    expect run_game(three_melons, "why a, why d, why, why 1, ab").text() == """
       Your thumps don't settle A.
         A could be lower than B and C.
         A could be higher than B and C.
@@ -193,20 +194,7 @@ test "why for one melon is free, and refuses a bad letter as pick does" with sce
 
 test "why explains a ranking" with scenarios {
   with_game(() => {
-    expect play_three("bc\nab\nwhy ac\n").contains("So A is at least 1 above C.")
-  })
-}
-
-// Types these lines, which have commas between them, and returns the reply to each `why`.
-fn answers_to_why(arguments: Str, lines: Str) -> List<Text> {
-  typed = lines.split_text(", ").map(line => Text(line))
-  run = run_command(arguments, input: typed.join("\n"))
-  expect run.exit_code == 0 and run.stderr == ""
-
-  var rest = Text(run.stdout.cut_text("{talk.help}\n\n").1 else panic("there was no welcome"))
-  typed.filter_map(line => {
-    reply = next_paragraph(edit rest)
-    if line.lower_ascii().starts_with("why") { reply } else { none }
+    expect run_game(three_melons, "bc, ab, why ac").text().contains("So A is at least 1 above C.")
   })
 }
 
@@ -228,7 +216,7 @@ fn not_thumped(a: Str, b: Str) -> Text {
 test "why doesn't send me after a melon whose sounds already follow" with scenarios {
   with_game(() => {
     lines = "ab, ac, de, ad, cd, bc, bd, why a b, ae, be, why b a, quit"
-    expect answers_to_why("--melons 5 --seed 6", lines)
+    expect run_game("--melons 5 --seed 6", lines).answers_to_why()
       == [no_third_melon("A", "B"), no_third_melon("B", "A")]
   })
 }
@@ -236,7 +224,7 @@ test "why doesn't send me after a melon whose sounds already follow" with scenar
 test "why sends me on until the last sound beside either melon is known" with scenarios {
   with_game(() => {
     lines = "ab, ac, ad, ae, bc, bd, why a b, be, why a b, why a c, why a d, quit"
-    expect answers_to_why("--melons 5 --seed 45", lines) == [
+    expect run_game("--melons 5 --seed 45", lines).answers_to_why() == [
       look_for_a_third("A", "B"),
       no_third_melon("A", "B"),
       look_for_a_third("A", "C"),
@@ -248,7 +236,7 @@ test "why sends me on until the last sound beside either melon is known" with sc
 test "the pair's own sound may only follow from other thumps" with scenarios {
   with_game(() => {
     lines = "ab, ae, be, bg, cf, df, ef, why a g, eg, why a g, WHY GA, why c d, quit"
-    expect answers_to_why("--tolerance 2 --seed 0", lines) == [
+    expect run_game("--tolerance 2 --seed 0", lines).answers_to_why() == [
       not_thumped("A", "G"),
       no_third_melon("A", "G"),
       no_third_melon("G", "A"),
@@ -260,7 +248,7 @@ test "the pair's own sound may only follow from other thumps" with scenarios {
 test "of three melons that sound alike, just one pair may have no third" with scenarios {
   with_game(() => {
     lines = "ab, cd, ce, cf, cg, ac, de, df, ef, ad, ae, why d e, why d f, hint, quit"
-    expect answers_to_why("--seed 7", lines)
+    expect run_game("--seed 7", lines).answers_to_why()
       == [no_third_melon("D", "E"), look_for_a_third("D", "F")]
   })
 }
@@ -268,7 +256,7 @@ test "of three melons that sound alike, just one pair may have no third" with sc
 test "two melons with different notes may have no third" with scenarios {
   with_game(() => {
     lines = "ab, cd, ae, ac, ad, de, bd, why a d, why b c, pick e"  // A is 126, and D is 127.
-    expect answers_to_why("--melons 5 --seed 34", lines)
+    expect run_game("--melons 5 --seed 34", lines).answers_to_why()
       == [no_third_melon("A", "D"), not_thumped("B", "C")]
   })
 }
@@ -276,7 +264,7 @@ test "two melons with different notes may have no third" with scenarios {
 test "a pair is explained once it's ranked, though all its sounds are known" with scenarios {
   with_game(() => {
     lines = "ab, why a b, ac, why a b, bc, why a b, pick a"
-    expect answers_to_why("--melons 3 --seed 1", lines) == [
+    expect run_game(three_melons, lines).answers_to_why() == [
       look_for_a_third("A", "B"),
       look_for_a_third("A", "B"),
       """
@@ -288,7 +276,7 @@ test "a pair is explained once it's ranked, though all its sounds are known" wit
     ]
 
     lines_for_a_tie = "ab, ac, ad, ae, why a b, why d e, quit"
-    expect answers_to_why("--melons 5 --tolerance 0 --seed 7", lines_for_a_tie) == [
+    expect run_game("--melons 5 --tolerance 0 --seed 7", lines_for_a_tie).answers_to_why() == [
       """
         A is level with B.
           By thump 1, A is no lower than B.
@@ -302,7 +290,7 @@ test "a pair is explained once it's ranked, though all its sounds are known" wit
 test "why says on which sides an unsettled melon could have most of the pile" with scenarios {
   with_game(() => {
     lines = "ab, cd, ef, ac, why c, ce, bg, ag, ad, why c"
-    expect answers_to_why("--seed 7", lines) == [
+    expect run_game("--seed 7", lines).answers_to_why() == [
       """
         Your thumps don't settle C.
           C could be lower than A, D, E, F and G.
@@ -314,14 +302,14 @@ test "why says on which sides an unsettled melon could have most of the pile" wi
         """,
     ]
 
-    expect answers_to_why("--melons 5 --tolerance 0 --seed 7", "ab, ac, why a")
+    expect run_game("--melons 5 --tolerance 0 --seed 7", "ab, ac, why a").answers_to_why()
       == ["Your thumps don't settle A.\n  A could be lower than C, D and E."]
   })
 }
 
 test "why says whether a settled melon is out, or the middle one" with scenarios {
   with_game(() => {
-    expect answers_to_why("--melons 3 --seed 1", "ab, ac, bc, cb, why a, WHY  B, why c") == [
+    expect run_game(three_melons, "ab, ac, bc, cb, why a, WHY  B, why c").answers_to_why() == [
       """
         A must have the middle note.
           C is lower: A ~ B >> C
@@ -347,7 +335,7 @@ test "why says whether a settled melon is out, or the middle one" with scenarios
 test "why's chains use only the kept thumps, even where a later one is more direct" with scenarios {
   with_game(() => {
     lines = "ab, cd, ef, ac, ce, bg, why g, ag, ad, ae, af, why c, bd, why d, why b"
-    expect answers_to_why("--seed 7", lines) == [
+    expect run_game("--seed 7", lines).answers_to_why() == [
       """
         G is too low.
           A is higher: A >> B >> G
@@ -389,7 +377,7 @@ test "why's chains use only the kept thumps, even where a later one is more dire
 test "a melon that's out lists only those that the kept thumps put on the far side" with scenarios {
   with_game(() => {
     lines = "eb, de, c b, ce, ae, dc, cd, ab, ac, bd, ad, why b"
-    expect answers_to_why("--melons 5 --tolerance 1 --seed 0", lines) == [
+    expect run_game("--melons 5 --tolerance 1 --seed 0", lines).answers_to_why() == [
       """
         B is too high.
           A is lower: B >> D ~ A
@@ -404,7 +392,7 @@ test "a melon that's out lists only those that the kept thumps put on the far si
 test "why says where the kept thumps leave room for a tie" with scenarios {
   with_game(() => {
     lines = "ad, ab, be, ce, de, why e, why a"
-    expect answers_to_why("--melons 5 --tolerance 1 --seed 0", lines) == [
+    expect run_game("--melons 5 --tolerance 1 --seed 0", lines).answers_to_why() == [
       """
         E is too high.
           A is lower: E >> D ~ A
@@ -427,7 +415,7 @@ test "why says where the kept thumps leave room for a tie" with scenarios {
 test "with a perfect ear, a chain can pass through level melons" with scenarios {
   with_game(() => {
     lines = "ab, ac, cd, de, why a, why c, why e"
-    expect answers_to_why("--melons 5 --tolerance 0 --seed 7", lines) == [
+    expect run_game("--melons 5 --tolerance 0 --seed 7", lines).answers_to_why() == [
       """
         A is too low.
           C is higher: C >> A
@@ -454,19 +442,10 @@ test "with a perfect ear, a chain can pass through level melons" with scenarios 
   })
 }
 
-// Types these lines, which have commas between them, and returns what's printed from the
-// stallholder's count up to the last line.
-fn after_the_verdict(arguments: Str, lines: Str) -> Text {
-  run = run_command(arguments, input: lines.replace(", ", "\n"))
-  expect run.exit_code == 0 and run.stderr == ""
-  at = run.stdout.find_bytes("The stallholder proves") else panic("there was no count")
-  run.stdout[at..].strip_suffix("\n\nThis pile again: {arguments}\n") else panic("no last line")
-}
-
 test "a proved pick is shown its proof, and the thumps that it didn't need" with scenarios {
   with_game(() => {
     lines = "ab, cd, ef, ac, ce, bg, ag, ad, ae, af, bd, pick c"
-    expect after_the_verdict("--melons 7 --tolerance 3 --seed 7", lines) == """
+    expect run_game("--melons 7 --tolerance 3 --seed 7", lines).after_the_verdict() == """
       The stallholder proves this pile in 12 thumps. You beat her by 1, and the melon is on the house!
 
       C must have the middle note.
@@ -487,7 +466,7 @@ test "a proved pick is shown its proof, and the thumps that it didn't need" with
 test "spare pairs are listed once, as first typed, even if they ruled out a tie" with scenarios {
   with_game(() => {
     lines = "eb, de, c b, ce, ae, dc, cd, ab, ac, bd, ad, pick a"
-    expect after_the_verdict("--melons 5 --tolerance 1 --seed 0", lines) == """
+    expect run_game("--melons 5 --tolerance 1 --seed 0", lines).after_the_verdict() == """
       The stallholder proves this pile in 5 thumps. She wins by 5, but it's a fine melon.
 
       A must have the middle note.
@@ -506,7 +485,7 @@ test "spare pairs are listed once, as first typed, even if they ruled out a tie"
 test "after a lucky pick, the stallholder adds the thumps that were missing" with scenarios {
   with_game(() => {
     lines = "ab, cd, ef, ac, ce, bg, ag, ad, pick c"
-    expect after_the_verdict("--melons 7 --tolerance 3 --seed 7", lines) == """
+    expect run_game("--melons 7 --tolerance 3 --seed 7", lines).after_the_verdict() == """
       The stallholder proves this pile in 12 thumps. She never guesses.
 
       Your thumps don't settle C.
@@ -530,7 +509,7 @@ test "after a lucky pick, the stallholder adds the thumps that were missing" wit
 test "a lucky pick may have been just one thump short" with scenarios {
   with_game(() => {
     lines = "ab, cd, ae, ac, ad, de, bd, pick e"
-    expect after_the_verdict("--melons 5 --tolerance 3 --seed 34", lines) == """
+    expect run_game("--melons 5 --tolerance 3 --seed 34", lines).after_the_verdict() == """
       The stallholder proves this pile in 8 thumps. She never guesses.
 
       Your thumps don't settle E.
@@ -552,7 +531,7 @@ test "a lucky pick may have been just one thump short" with scenarios {
 test "after a wrong pick, she has nothing to add to a chart that settled it" with scenarios {
   with_game(() => {
     lines = "ab, cd, ef, ac, ce, bg, ag, ad, ae, af, pick a"
-    expect after_the_verdict("--melons 7 --tolerance 3 --seed 7", lines) == """
+    expect run_game("--melons 7 --tolerance 3 --seed 7", lines).after_the_verdict() == """
       The stallholder proves this pile in 12 thumps. She never guesses.
 
       A is too low.
@@ -577,7 +556,7 @@ test "after a wrong pick, she has nothing to add to a chart that settled it" wit
 test "a wrong pick may be unsettled, though the middle melon is settled" with scenarios {
   with_game(() => {
     lines = "ad, ab, be, ce, de, pick b"
-    expect after_the_verdict("--melons 5 --tolerance 1 --seed 0", lines) == """
+    expect run_game("--melons 5 --tolerance 1 --seed 0", lines).after_the_verdict() == """
       The stallholder proves this pile in 5 thumps. She never guesses.
 
       Your thumps don't settle B.
@@ -596,7 +575,7 @@ test "a wrong pick may be unsettled, though the middle melon is settled" with sc
 test "her thumps go twenty to a row, and are counted after mine" with scenarios {
   with_game(() => {
     lines = "ka, pick a"
-    expect after_the_verdict("--melons 11 --tolerance 3 --seed 2", lines) == """
+    expect run_game("--melons 11 --tolerance 3 --seed 2", lines).after_the_verdict() == """
       The stallholder proves this pile in 27 thumps. She never guesses.
 
       Your thumps don't settle A.
@@ -625,14 +604,18 @@ test "her thumps go twenty to a row, and are counted after mine" with scenarios 
 
 test "a hint names a pair, or the melon once it's forced" with scenarios {
   with_game(() => {
-    expect play_three("ab\nhint\n").contains(`"I'd try A and C," says the stallholder.`)
-    expect play_three("ab\nac\nbc\nhint\n").contains("Pick A,")
+    expect run_game(three_melons, "ab, hint")
+      .text()
+      .contains(`"I'd try A and C," says the stallholder.`)
+    expect run_game(three_melons, "ab, ac, bc, hint").text().contains("Pick A,")
   })
 }
 
 test "leaving keeps the notes hidden" with scenarios {
-  input = each("", "quit\npick a\n")
-  with_game(() => { expect play_three(input) == "You leave without a melon." })
+  lines = each("", "quit, pick a")
+  with_game(() => {
+    expect run_game(three_melons, lines).text() == "You leave without a melon."
+  })
 }
 
 test "piles that sound the same are told apart by nothing before the end" with scenarios {
@@ -709,13 +692,6 @@ test "options out of range are refused" with scenarios {
   })
 }
 
-// Types these lines, which have commas between them, and returns what's printed after the welcome.
-fn after_the_welcome(arguments: Str, lines: Str) -> Text {
-  run = run_command(arguments, input: lines.replace(", ", "\n"))
-  expect run.exit_code == 0 and run.stderr == ""
-  run.stdout.cut_text("{talk.help}\n\n").1 else panic("there was no welcome")
-}
-
 test "notes that are set by hand play just as a seed's do, but for the last line" with scenarios {
   (seeded, notes, lines) = each(
     ("--melons 3 --seed 1", "112,115,110", "ab, ac, bc, why a c, pick a"),
@@ -732,7 +708,8 @@ test "notes that are set by hand play just as a seed's do, but for the last line
 test "notes may be far apart, and come back without leading zeros" with scenarios {
   lines = "ab, cb, hint, ac, pick c"
   with_game(() => {
-    expect after_the_welcome("--tolerance 10 --notes 1000000,0,0500", lines) == """
+    game = run_game("--tolerance 10 --notes 1000000,0,0500", lines)
+    expect game.text() == """
       Thump 1: Tink, tonk. A is higher than B.
 
       Thump 2: Tink, tonk. C is higher than B.
@@ -756,17 +733,16 @@ test "notes may be far apart, and come back without leading zeros" with scenario
 
       This proof didn't need:
         AB
-
-      This pile again: --notes 1000000,0,500 --tolerance 10
-
       """
+    expect game.last_line == "This pile again: --notes 1000000,0,500 --tolerance 10"
   })
 }
 
 test "notes away from the middle may repeat" with scenarios {
   lines = "ab, ad, cd, de, bd, pick c"
   with_game(() => {
-    expect after_the_welcome("--notes 0,0,8,7,11", lines) == """
+    game = run_game("--notes 0,0,8,7,11", lines)
+    expect game.text() == """
       Thump 1: Tunk, tunk. A and B are too close to call.
 
       Thump 2: Tonk, tink. A is lower than D.
@@ -801,17 +777,16 @@ test "notes away from the middle may repeat" with scenarios {
         C is higher: C ~ E >> D
         E is higher: E >> D
         That takes 4 of the 8 thumps.
-
-      This pile again: --notes 0,0,8,7,11 --tolerance 3
-
       """
+    expect game.last_line == "This pile again: --notes 0,0,8,7,11 --tolerance 3"
   })
 }
 
 test "a friend who leaves without a pick isn't shown the notes" with scenarios {
   lines = each("ab, ac, hint, quit", "ab, ac, hint")
   with_game(() => {
-    expect after_the_welcome("--notes 111,112,107,110,112 --tolerance 1", lines) == """
+    game = run_game("--notes 111,112,107,110,112 --tolerance 1", lines)
+    expect game.text() == """
       Thump 1: Tunk, tunk. A and B are too close to call.
 
       Thump 2: Tink, tonk. A is higher than C.
@@ -820,10 +795,8 @@ test "a friend who leaves without a pick isn't shown the notes" with scenarios {
       "I'd try D and E," says the stallholder.
 
       You leave without a melon.
-
-      This pile was set by hand.
-
       """
+    expect game.last_line == "This pile was set by hand."
   })
 }
 
@@ -836,7 +809,7 @@ test "a lucky verdict says why its other notes count, whether or not they'd be d
   )
   with_game(() => {
     expect run_command("--notes {other_notes} --tolerance {tolerance}").exit_code == exit_code
-    expect after_the_welcome("--notes {notes} --tolerance {tolerance}", lines).contains("""
+    expect run_game("--notes {notes} --tolerance {tolerance}", lines).text().contains("""
       For all you heard, they could have been:
         {lineup}
       Only your thumps count toward a proof, even if that pile would never be dealt.
@@ -848,8 +821,8 @@ test "a lucky verdict says why its other notes count, whether or not they'd be d
 
 test "a lucky pick may be shown notes that I couldn't have given" with scenarios {
   with_game(() => {
-    expect after_the_welcome("--notes 0,10,20", "pick b").contains("  [B -1]  A 0  C 20\n")
-    expect after_the_welcome("--notes 0,10,1000000", "ab, pick b").contains("[B 1000001]\n")
+    expect run_game("--notes 0,10,20", "pick b").text().contains("  [B -1]  A 0  C 20\n")
+    expect run_game("--notes 0,10,1000000", "ab, pick b").text().contains("[B 1000001]\n")
   })
 }
 
@@ -953,19 +926,12 @@ type Move = thump(Melon, Melon) | why(Melon, Melon) | why_melon(Melon) | chart |
 
 fn line_for(move: Move) -> Text {
   match move {
-    :thump(a, b) => "{letter(a)} {letter(b)}\n"
-    :why(a, b) => "why {letter(a)} {letter(b)}\n"
-    :why_melon(melon) => "why {letter(melon)}\n"
-    :chart => "chart\n"
-    :hint => "hint\n"
+    :thump(a, b) => "{letter(a)} {letter(b)}"
+    :why(a, b) => "why {letter(a)} {letter(b)}"
+    :why_melon(melon) => "why {letter(melon)}"
+    :chart => "chart"
+    :hint => "hint"
   }
-}
-
-fn next_paragraph(edit text: Text) -> Text {
-  whole = replace(edit text, "")
-  (paragraph, some(rest)) = whole.cut_text("\n\n") else panic("the output ended early")
-  text = rest
-  paragraph
 }
 
 // The thumps that a player would add to these by following every hint.
@@ -980,7 +946,7 @@ fn thumps_by_hints(pile: Pile, thumps: [Thump]) -> List<Thump> {
 }
 
 // If there are any thumps, the next paragraph has to list their pairs.
-fn expect_pairs(edit text: Text, heading: Str, thumps: [Thump]) {
+fn expect_pairs(edit unread: List<Text>, heading: Str, thumps: [Thump]) {
   if thumps.is_empty() { return }
   var expected = Text(heading)
   for at, thump in thumps {
@@ -988,49 +954,45 @@ fn expect_pairs(edit text: Text, heading: Str, thumps: [Thump]) {
     expected.add(letter(thump.first) + letter(thump.second))
   }
 
-  expect next_paragraph(edit text) == expected
+  expect unread.remove(0) == expected
 }
 
 // Plays a whole game with arguments that should deal this pile, and has a Reader check all that it
 // prints. Returns the phrases that it read.
 fn play_and_read(arguments: Str, pile: Pile, moves: [Move], pick: Melon) -> Set<Text> {
-  run = run_command(arguments, input: moves.map(line_for).join("") + "pick {letter(pick)}\n")
-  expect run.exit_code == 0 and run.stderr == ""
-
-  var rest = copy run.stdout
-  expect next_paragraph(edit rest) == "THUMP FOR THE MIDDLE MELON"
-  var reader = Reader(next_paragraph(edit rest))
+  game = run_game(arguments, (moves.map(line_for) + ["pick {letter(pick)}"]).join(", "))
+  var reader = Reader(game.rules), unread = copy game.paragraphs
   expect reader.heard.size == pile.notes.size and reader.heard.tolerance == pile.tolerance
-  expect next_paragraph(edit rest) == talk.help
   read_commands(talk.help)
 
   for move in moves {
     match move {
-      :thump(a, b) => reader.read_thump(next_paragraph(edit rest), a, b)
-      :why(a, b) => reader.read_why(next_paragraph(edit rest), a, b)
-      :why_melon(melon) => reader.read_why_melon(next_paragraph(edit rest), melon)
-      :chart => reader.read_chart(next_paragraph(edit rest), next_paragraph(edit rest))
-      :hint => reader.read_hint(next_paragraph(edit rest))
+      :thump(a, b) => reader.read_thump(unread.remove(0), a, b)
+      :why(a, b) => reader.read_why(unread.remove(0), a, b)
+      :why_melon(melon) => reader.read_why_melon(unread.remove(0), melon)
+      :chart => reader.read_chart(unread.remove(0), unread.remove(0))
+      :hint => reader.read_hint(unread.remove(0))
     }
   }
 
-  expect reader.read_verdict(next_paragraph(edit rest), pick) == pile.notes
-  expect next_paragraph(edit rest)
+  expect reader.read_verdict(unread.remove(0), pick) == pile.notes
+  expect unread.remove(0)
     .starts_with("The stallholder proves this pile in {stallholder.thumps_needed(pile)} ")
-  reader.read_why_melon(next_paragraph(edit rest), pick)
+  reader.read_why_melon(unread.remove(0), pick)
   if reader.heard.forces(pick) {
     kept = reader.heard.thinned(heard => heard.forces(pick)).thumps
     dropped = reader.heard.thumps.filter(thump => not kept.has(thump))
-    expect_pairs(edit rest, "This proof didn't need:", dropped)
+    expect_pairs(edit unread, "This proof didn't need:", dropped)
   } else {
     hers = thumps_by_hints(pile, reader.heard.thumps)
-    expect_pairs(edit rest, "The stallholder finishes the job:", hers)
+    expect_pairs(edit unread, "The stallholder finishes the job:", hers)
     reader.overhear(hers)
     expect reader.heard.forces(pile.middle)
-    reader.read_why_melon(next_paragraph(edit rest), pile.middle)
+    reader.read_why_melon(unread.remove(0), pile.middle)
   }
 
-  expect rest == "This pile again: {arguments}\n"
+  expect unread.is_empty()
+  expect game.last_line == "This pile again: {arguments}"
   reader.phrases
 }
 
