@@ -8,7 +8,7 @@ import ./games/transcript { run_game, three_melons }
 import ./model { chart_after, model_refusal, model_sound }
 import ./reader { Reader, letter, read_commands }
 
-fn with_game(scene: fn()) { scenarios.run(main, autostart: false, scene) }
+pub fn with_game(scene: fn()) { scenarios.run(main, autostart: false, scene) }
 
 test "a proved pick" with scenarios {
   with_game(() => {
@@ -169,276 +169,6 @@ test "the chart is promised only rankings and sounds, in the welcome and in help
     expect printed.contains("\n  A  \\  >> >  .  .       2       0\n")
     promise = "  chart     show every ranking and sound that follows (or just press Enter)"
     expect printed.lines().filter(line => line.starts_with("  chart ")) == [promise, promise]
-  })
-}
-
-test "why for one melon is free, and refuses a bad letter as pick does" with scenarios {
-  with_game(() => {
-    expect run_game(three_melons, "why a, why d, why, why 1, ab").text() == """
-      Your thumps don't settle A.
-        A could be lower than B and C.
-        A could be higher than B and C.
-
-      There's no melon D. They go from A to C.
-
-      Type two letters to thump, as in A B, or help for the other commands.
-
-      Type two letters to thump, as in A B, or help for the other commands.
-
-      Thump 1: Tunk, tunk. A and B are too close to call.
-
-      You leave without a melon.
-      """
-  })
-}
-
-test "why explains a ranking" with scenarios {
-  with_game(() => {
-    expect run_game(three_melons, "bc, ab, why ac").text().contains("So A is at least 1 above C.")
-  })
-}
-
-fn no_third_melon(a: Str, b: Str) -> Text {
-  """
-    {a} is not ranked against {b}. They sound alike, and no melon differs from just one.
-      No thump can show that either is higher.
-    """
-}
-
-fn look_for_a_third(a: Str, b: Str) -> Text {
-  "{a} is not ranked against {b}. They sound alike, so look for a melon that differs from just one."
-}
-
-fn not_thumped(a: Str, b: Str) -> Text {
-  "{a} is not ranked against {b}. You haven't thumped that pair."
-}
-
-test "why doesn't send me after a melon whose sounds already follow" with scenarios {
-  with_game(() => {
-    lines = "ab, ac, de, ad, cd, bc, bd, why a b, ae, be, why b a, quit"
-    expect run_game("--melons 5 --seed 6", lines).answers_to_why()
-      == [no_third_melon("A", "B"), no_third_melon("B", "A")]
-  })
-}
-
-test "why sends me on until the last sound beside either melon is known" with scenarios {
-  with_game(() => {
-    lines = "ab, ac, ad, ae, bc, bd, why a b, be, why a b, why a c, why a d, quit"
-    expect run_game("--melons 5 --seed 45", lines).answers_to_why() == [
-      look_for_a_third("A", "B"),
-      no_third_melon("A", "B"),
-      look_for_a_third("A", "C"),
-      "A is lower than D.\n  By thump 3, D is at least 4 above A.",
-    ]
-  })
-}
-
-test "the pair's own sound may only follow from other thumps" with scenarios {
-  with_game(() => {
-    lines = "ab, ae, be, bg, cf, df, ef, why a g, eg, why a g, WHY GA, why c d, quit"
-    expect run_game("--tolerance 2 --seed 0", lines).answers_to_why() == [
-      not_thumped("A", "G"),
-      no_third_melon("A", "G"),
-      no_third_melon("G", "A"),
-      not_thumped("C", "D"),
-    ]
-  })
-}
-
-test "of three melons that sound alike, just one pair may have no third" with scenarios {
-  with_game(() => {
-    lines = "ab, cd, ce, cf, cg, ac, de, df, ef, ad, ae, why d e, why d f, hint, quit"
-    expect run_game("--seed 7", lines).answers_to_why()
-      == [no_third_melon("D", "E"), look_for_a_third("D", "F")]
-  })
-}
-
-test "two melons with different notes may have no third" with scenarios {
-  with_game(() => {
-    lines = "ab, cd, ae, ac, ad, de, bd, why a d, why b c, pick e"  // A is 126, and D is 127.
-    expect run_game("--melons 5 --seed 34", lines).answers_to_why()
-      == [no_third_melon("A", "D"), not_thumped("B", "C")]
-  })
-}
-
-test "a pair is explained once it's ranked, though all its sounds are known" with scenarios {
-  with_game(() => {
-    lines = "ab, why a b, ac, why a b, bc, why a b, pick a"
-    expect run_game(three_melons, lines).answers_to_why() == [
-      look_for_a_third("A", "B"),
-      look_for_a_third("A", "B"),
-      """
-        A is lower than B.
-          By thump 3, B is at least 4 above C.
-          By thump 2, C is at most 3 below A.
-          So B is at least 1 above A.
-        """,
-    ]
-
-    lines_for_a_tie = "ab, ac, ad, ae, why a b, why d e, quit"
-    expect run_game("--melons 5 --tolerance 0 --seed 7", lines_for_a_tie).answers_to_why() == [
-      """
-        A is level with B.
-          By thump 1, A is no lower than B.
-          By thump 1, B is no lower than A.
-        """,
-      not_thumped("D", "E"),
-    ]
-  })
-}
-
-test "why says on which sides an unsettled melon could have most of the pile" with scenarios {
-  with_game(() => {
-    lines = "ab, cd, ef, ac, why c, ce, bg, ag, ad, why c"
-    expect run_game("--seed 7", lines).answers_to_why() == [
-      """
-        Your thumps don't settle C.
-          C could be lower than A, D, E, F and G.
-          C could be higher than A, B, D, E, F and G.
-        """,
-      """
-        Your thumps don't settle C.
-          C could be higher than A, B, E, F and G.
-        """,
-    ]
-
-    expect run_game("--melons 5 --tolerance 0 --seed 7", "ab, ac, why a").answers_to_why()
-      == ["Your thumps don't settle A.\n  A could be lower than C, D and E."]
-  })
-}
-
-test "why says whether a settled melon is out, or the middle one" with scenarios {
-  with_game(() => {
-    expect run_game(three_melons, "ab, ac, bc, cb, why a, WHY  B, why c").answers_to_why() == [
-      """
-        A must have the middle note.
-          C is lower: A ~ B >> C
-          B is higher: B >> C ~ A
-          That takes 3 of the 3 thumps.
-        """,
-      """
-        B is too high.
-          A is lower: B >> C ~ A
-          C is lower: B >> C
-          That takes 2 of the 3 thumps.
-        """,
-      """
-        C is too low.
-          A is higher: A ~ B >> C
-          B is higher: B >> C
-          That takes 2 of the 3 thumps.
-        """,
-    ]
-  })
-}
-
-test "why's chains use only the kept thumps, even where a later one is more direct" with scenarios {
-  with_game(() => {
-    lines = "ab, cd, ef, ac, ce, bg, why g, ag, ad, ae, af, why c, bd, why d, why b"
-    expect run_game("--seed 7", lines).answers_to_why() == [
-      """
-        G is too low.
-          A is higher: A >> B >> G
-          B is higher: B >> G
-          C is higher: C ~ A >> B >> G
-          D is higher: D ~ C ~ A >> B >> G
-          That takes 4 of the 6 thumps.
-        """,
-      """
-        C must have the middle note.
-          A is lower: C ~ D >> A
-          B is lower: C ~ A >> B
-          G is lower: C ~ A >> B >> G
-          D is higher: D >> A ~ C
-          E is higher: E >> A ~ C
-          F is higher: F >> A ~ C
-          That takes 7 of the 10 thumps.
-        """,
-      """
-        D is too high.
-          A is lower: D >> A
-          B is lower: D >> A >> B
-          C is lower: D >> A ~ C
-          G is lower: D >> A >> B >> G
-          That takes 4 of the 11 thumps.
-        """,
-      """
-        B is too low.
-          A is higher: A >> B
-          C is higher: C ~ D >> A >> B
-          D is higher: D >> A >> B
-          E is higher: E ~ C ~ D >> A >> B
-          That takes 4 of the 11 thumps.
-        """,
-    ]
-  })
-}
-
-test "a melon that's out lists only those that the kept thumps put on the far side" with scenarios {
-  with_game(() => {
-    lines = "eb, de, c b, ce, ae, dc, cd, ab, ac, bd, ad, why b"
-    expect run_game("--melons 5 --tolerance 1 --seed 0", lines).answers_to_why() == [
-      """
-        B is too high.
-          A is lower: B >> D ~ A
-          C is lower: B >> C
-          D is lower: B >> D
-          That takes 3 of the 10 thumps.
-        """,
-    ]
-  })
-}
-
-test "why says where the kept thumps leave room for a tie" with scenarios {
-  with_game(() => {
-    lines = "ad, ab, be, ce, de, why e, why a"
-    expect run_game("--melons 5 --tolerance 1 --seed 0", lines).answers_to_why() == [
-      """
-        E is too high.
-          A is lower: E >> D ~ A
-          C is lower: E >> C
-          D is lower: E >> D
-          That takes 3 of the 5 thumps.
-        """,
-      """
-        A must have the middle note.
-          C is no higher: A ~ B ~ E >> C
-          D is no higher: A ~ B ~ E >> D
-          B is no lower: B ~ E >> D ~ A
-          E is higher: E >> D ~ A
-          That takes 5 of the 5 thumps.
-        """,
-    ]
-  })
-}
-
-test "with a perfect ear, a chain can pass through level melons" with scenarios {
-  with_game(() => {
-    lines = "ab, ac, cd, de, why a, why c, why e"
-    expect run_game("--melons 5 --tolerance 0 --seed 7", lines).answers_to_why() == [
-      """
-        A is too low.
-          C is higher: C >> A
-          D is higher: D >> C >> A
-          E is higher: E ~ D >> C >> A
-          That takes 3 of the 4 thumps.
-        """,
-      """
-        C must have the middle note.
-          A is lower: C >> A
-          B is lower: C >> A ~ B
-          D is higher: D >> C
-          E is higher: E ~ D >> C
-          That takes 4 of the 4 thumps.
-        """,
-      """
-        E is too high.
-          A is lower: E ~ D >> C >> A
-          B is lower: E ~ D >> C >> A ~ B
-          C is lower: E ~ D >> C
-          That takes 4 of the 4 thumps.
-        """,
-    ]
   })
 }
 
