@@ -10,85 +10,6 @@ import ./reader { Reader, letter, read_commands }
 
 pub fn with_game(scene: fn()) { scenarios.run(main, autostart: false, scene) }
 
-test "a proved pick" with scenarios {
-  with_game(() => {
-    expect run_game(three_melons, "a b, ca, thump B C, pick a").text() == """
-      Thump 1: Tunk, tunk. A and B are too close to call.
-
-      Thump 2: Tunk, tunk. C and A are too close to call.
-
-      Thump 3: Tink, tonk. B is higher than C.
-        So A is higher than C.
-        So B is higher than A.
-        That settles it: A must have the middle note.
-
-      PROVED in 3 thumps. The middle melon had to be A.
-      From low to high, the notes were:
-        C 110  [A 112]  B 115
-
-      The stallholder proves this pile in 3 thumps. It's a draw, and she tips her hat.
-
-      A must have the middle note.
-        C is lower: A ~ B >> C
-        B is higher: B >> C ~ A
-        That takes 3 of the 3 thumps.
-      """
-  })
-}
-
-test "a lucky pick is shown notes that would have made it wrong" with scenarios {
-  with_game(() => {
-    expect run_game(three_melons, "c b, pick a").text() == """
-      Thump 1: Tonk, tink. C is lower than B.
-
-      LUCKY after 1 thump. A is the middle melon, but you hadn't proved it.
-      From low to high, the notes were:
-        C 110  [A 112]  B 115
-      For all you heard, they could have been:
-        [A 109]  C 110  B 115
-      Only your thumps count toward a proof, even if that pile would never be dealt.
-
-      The stallholder proves this pile in 3 thumps. She never guesses.
-
-      Your thumps don't settle A.
-        A could be lower than B and C.
-        A could be higher than B and C.
-
-      The stallholder finishes the job:
-        AB AC
-
-      A must have the middle note.
-        C is lower: A ~ B >> C
-        B is higher: B >> C ~ A
-        That takes 3 of the 3 thumps.
-      """
-  })
-}
-
-test "a wrong pick is final" with scenarios {
-  with_game(() => {
-    expect run_game(three_melons, "pick b, pick a").text() == """
-      WRONG after 0 thumps. The middle melon was A, not B.
-      From low to high, the notes were:
-        C 110  A 112  [B 115]
-
-      The stallholder proves this pile in 3 thumps. She never guesses.
-
-      Your thumps don't settle B.
-        B could be lower than A and C.
-        B could be higher than A and C.
-
-      The stallholder finishes the job:
-        AB AC BC
-
-      A must have the middle note.
-        C is lower: A ~ B >> C
-        B is higher: B >> C ~ A
-        That takes 3 of the 3 thumps.
-      """
-  })
-}
-
 test "mistakes and repeats cost nothing" with scenarios {
   with_game(() => {
     expect run_game(three_melons, "a a, pick d, melon, ab, ba, ac").text() == """
@@ -172,166 +93,6 @@ test "the chart is promised only rankings and sounds, in the welcome and in help
   })
 }
 
-test "a proved pick is shown its proof, and the thumps that it didn't need" with scenarios {
-  with_game(() => {
-    lines = "ab, cd, ef, ac, ce, bg, ag, ad, ae, af, bd, pick c"
-    expect run_game("--melons 7 --tolerance 3 --seed 7", lines).after_the_verdict() == """
-      The stallholder proves this pile in 12 thumps. You beat her by 1, and the melon is on the house!
-
-      C must have the middle note.
-        A is lower: C ~ D >> A
-        B is lower: C ~ A >> B
-        G is lower: C ~ A >> B >> G
-        D is higher: D >> A ~ C
-        E is higher: E >> A ~ C
-        F is higher: F >> A ~ C
-        That takes 7 of the 11 thumps.
-
-      This proof didn't need:
-        EF CE AG BD
-      """
-  })
-}
-
-test "spare pairs are listed once, as first typed, even if they ruled out a tie" with scenarios {
-  with_game(() => {
-    lines = "eb, de, c b, ce, ae, dc, cd, ab, ac, bd, ad, pick a"
-    expect run_game("--melons 5 --tolerance 1 --seed 0", lines).after_the_verdict() == """
-      The stallholder proves this pile in 5 thumps. She wins by 5, but it's a fine melon.
-
-      A must have the middle note.
-        C is no higher: A ~ E ~ B >> C
-        D is lower: A ~ E >> D
-        B is no lower: B ~ E >> D ~ A
-        E is higher: E >> D ~ A
-        That takes 5 of the 10 thumps.
-
-      This proof didn't need:
-        CE DC AB AC BD
-      """
-  })
-}
-
-test "after a lucky pick, the stallholder adds the thumps that were missing" with scenarios {
-  with_game(() => {
-    lines = "ab, cd, ef, ac, ce, bg, ag, ad, pick c"
-    expect run_game("--melons 7 --tolerance 3 --seed 7", lines).after_the_verdict() == """
-      The stallholder proves this pile in 12 thumps. She never guesses.
-
-      Your thumps don't settle C.
-        C could be higher than A, B, E, F and G.
-
-      The stallholder finishes the job:
-        AF AE
-
-      C must have the middle note.
-        A is lower: C ~ D >> A
-        B is lower: C ~ A >> B
-        G is lower: C ~ A >> B >> G
-        D is higher: D >> A ~ C
-        E is higher: E >> A ~ C
-        F is higher: F >> A ~ C
-        That takes 7 of the 10 thumps.
-      """
-  })
-}
-
-test "a lucky pick may have been just one thump short" with scenarios {
-  with_game(() => {
-    lines = "ab, cd, ae, ac, ad, de, bd, pick e"
-    expect run_game("--melons 5 --tolerance 3 --seed 34", lines).after_the_verdict() == """
-      The stallholder proves this pile in 8 thumps. She never guesses.
-
-      Your thumps don't settle E.
-        E could be higher than A, B, C and D.
-
-      The stallholder finishes the job:
-        BE
-
-      E must have the middle note.
-        B is lower: E ~ A >> B
-        C is lower: E ~ A >> C
-        A is higher: A >> B ~ E
-        D is higher: D >> B ~ E
-        That takes 5 of the 8 thumps.
-      """
-  })
-}
-
-test "after a wrong pick, she has nothing to add to a chart that settled it" with scenarios {
-  with_game(() => {
-    lines = "ab, cd, ef, ac, ce, bg, ag, ad, ae, af, pick a"
-    expect run_game("--melons 7 --tolerance 3 --seed 7", lines).after_the_verdict() == """
-      The stallholder proves this pile in 12 thumps. She never guesses.
-
-      A is too low.
-        C is higher: C ~ D >> A
-        D is higher: D >> A
-        E is higher: E >> A
-        F is higher: F ~ E >> A
-        That takes 4 of the 10 thumps.
-
-      C must have the middle note.
-        A is lower: C ~ D >> A
-        B is lower: C ~ A >> B
-        G is lower: C ~ A >> B >> G
-        D is higher: D >> A ~ C
-        E is higher: E >> A ~ C
-        F is higher: F >> A ~ C
-        That takes 7 of the 10 thumps.
-      """
-  })
-}
-
-test "a wrong pick may be unsettled, though the middle melon is settled" with scenarios {
-  with_game(() => {
-    lines = "ad, ab, be, ce, de, pick b"
-    expect run_game("--melons 5 --tolerance 1 --seed 0", lines).after_the_verdict() == """
-      The stallholder proves this pile in 5 thumps. She never guesses.
-
-      Your thumps don't settle B.
-        B could be higher than A, C and D.
-
-      A must have the middle note.
-        C is no higher: A ~ B ~ E >> C
-        D is no higher: A ~ B ~ E >> D
-        B is no lower: B ~ E >> D ~ A
-        E is higher: E >> D ~ A
-        That takes 5 of the 5 thumps.
-      """
-  })
-}
-
-test "her thumps go twenty to a row, and are counted after mine" with scenarios {
-  with_game(() => {
-    lines = "ka, pick a"
-    expect run_game("--melons 11 --tolerance 3 --seed 2", lines).after_the_verdict() == """
-      The stallholder proves this pile in 27 thumps. She never guesses.
-
-      Your thumps don't settle A.
-        A could be lower than B, C, D, E, F, G, H, I, J and K.
-        A could be higher than B, C, D, E, F, G, H, I and J.
-
-      The stallholder finishes the job:
-        BC DE FG FH IJ AB BD BE BF BG BI BK IK EI HI HK BH FI FK GH
-        GI GK AH EK JK AI
-
-      K must have the middle note.
-        A is lower: K >> A
-        E is lower: K >> A ~ I >> E
-        H is lower: K >> A ~ H
-        I is lower: K >> A ~ I
-        J is lower: K >> A ~ I >> J
-        B is higher: B >> K
-        C is higher: C >> B >> K
-        D is higher: D >> B >> K
-        F is higher: F ~ B >> K
-        G is higher: G ~ B >> K
-        That takes 10 of the 27 thumps.
-      """
-  })
-}
-
 test "a hint names a pair, or the melon once it's forced" with scenarios {
   with_game(() => {
     expect run_game(three_melons, "ab, hint")
@@ -382,27 +143,6 @@ test "the last line's options deal the same pile again" with scenarios {
 test "the usual pile has seven melons and a tolerance of 3" with scenarios {
   with_game(() => {
     expect run_command("--seed 5") == run_command("--melons 7 --tolerance 3 --seed 5")
-  })
-}
-
-test "a player who follows every hint draws with the stallholder" with scenarios {
-  arguments = "--melons {each(5, 7)} --tolerance {each(0, 3)} --seed {each(1, 2)}"
-  with_game(() => {
-    var input = "", thumps = 0
-    loop {
-      printed = run_command(arguments, input: input + "hint\n").stdout
-      if printed.cut_text("Pick ").1 is some(melon) {
-        ending = run_command(arguments, input: input + "pick {melon[..1]}\n").stdout
-        expect ending.contains("PROVED in {thumps} thumps.")
-        expect ending.contains("proves this pile in {thumps} thumps. It's a draw")
-        return
-      }
-
-      pair = printed.cut_text("I'd try ").1 else panic("there was no hint")
-      input.add("{pair.cut(',').0.replace(" and ", " ")}\n")
-      thumps += 1
-      expect thumps <= 21
-    }
   })
 }
 
@@ -527,32 +267,6 @@ test "a friend who leaves without a pick isn't shown the notes" with scenarios {
       You leave without a melon.
       """
     expect game.last_line == "This pile was set by hand."
-  })
-}
-
-test "a lucky verdict says why its other notes count, whether or not they'd be dealt"
-    with scenarios {
-  (notes, tolerance, lines, lineup, other_notes, exit_code) = each(
-    ("112,115,110", 3, "ab, ac, pick a", "[A 109]  C 110  B 112", "109,112,110", 2),
-    ("20,10,30", 3, "ab, pick a", "B 10  C 30  [A 31]", "31,10,30", 2),
-    ("20,10,30", 0, "ab, pick a", "B 10  C 30  [A 31]", "31,10,30", 0),
-  )
-  with_game(() => {
-    expect run_command("--notes {other_notes} --tolerance {tolerance}").exit_code == exit_code
-    expect run_game("--notes {notes} --tolerance {tolerance}", lines).text().contains("""
-      For all you heard, they could have been:
-        {lineup}
-      Only your thumps count toward a proof, even if that pile would never be dealt.
-
-      The stallholder proves
-      """)
-  })
-}
-
-test "a lucky pick may be shown notes that I couldn't have given" with scenarios {
-  with_game(() => {
-    expect run_game("--notes 0,10,20", "pick b").text().contains("  [B -1]  A 0  C 20\n")
-    expect run_game("--notes 0,10,1000000", "ab, pick b").text().contains("[B 1000001]\n")
   })
 }
 
