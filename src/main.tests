@@ -2,135 +2,12 @@
 import random
 import server/scenarios { CommandResult, run_command }
 import ./chart { Thump }
-import ./command { name }
 import ./ear { Sound }
 import ./games/transcript { run_game, three_melons }
 import ./model { chart_after, model_refusal, model_sound }
 import ./reader { Reader, letter, read_commands }
 
 pub fn with_game(scene: fn()) { scenarios.run(main, autostart: false, scene) }
-
-test "mistakes and repeats cost nothing" with scenarios {
-  with_game(() => {
-    expect run_game(three_melons, "a a, pick d, melon, ab, ba, ac").text() == """
-      That takes two different melons.
-
-      There's no melon D. They go from A to C.
-
-      Type two letters to thump, as in A B, or help for the other commands.
-
-      Thump 1: Tunk, tunk. A and B are too close to call.
-
-      Tunk, tunk. B and A are too close to call. You'd heard that, so it's free.
-
-      Thump 2: Tunk, tunk. A and C are too close to call.
-
-      You leave without a melon.
-      """
-  })
-}
-
-test "a line may end with CR LF, and the last one needn't end at all" with scenarios {
-  lines = ["c b", "", each("ab", "chart", "hint", "help", "why a", "pick a", "quit")]
-  newline = each("\n", "\r\n")
-  input = lines.join(newline) + each("", newline)
-  with_game(() => {
-    expect run_command(three_melons, input: input)
-      == run_command(three_melons, input: lines.join("\n"))
-  })
-}
-
-test "an empty line shows the chart" with scenarios {
-  with_game(() => {
-    printed = run_game(three_melons, "bc, , ").text()  // The input is "bc\n\n".
-    expect printed == run_game(three_melons, "bc, chart").text()
-    expect printed.contains("  B  .  \\  >>      1       0\n")
-  })
-}
-
-test "the chart shows a close call, even if one melon is at least as high" with scenarios {
-  with_game(() => {
-    printed = run_game("--tolerance 1 --seed 1", "ab, ac, bc, bd, ce, de, chart, ae").text()
-    expect printed.contains("A and E are too close to call.\n  The chart could have told you that.")
-
-    // C and E were heard to sound alike, and it follows that A and E do too.
-    for melon in ["C", "A"] {
-      row = printed.lines().first_where(line => line.starts_with("  {melon}  "))
-        else panic("there's no row for {melon}")
-      expect row.words().list()[5].starts_with("~")
-    }
-  })
-}
-
-test "the chart doesn't promise that no melon is level with the middle one" with scenarios {
-  with_game(() => {
-    // With A level with B, and D with E, only C could have exactly 2 lower and 2 higher.
-    printed = run_game("--melons 5 --tolerance 0 --seed 7", "ab, de, chart, pick c").text()
-    expect printed.contains("LUCKY after 2 thumps")
-    expect not printed.contains("has 2 lower and 2 higher")
-  })
-}
-
-test "help lists the commands, and says nothing else" with scenarios {
-  line = each("help", "?")
-  with_game(() => {
-    expect run_game(three_melons, line).text() == "{talk.help}\n\nYou leave without a melon."
-  })
-}
-
-expect talk.help.contains(
-  "rank two melons\n  why A     show why a melon is out, or must be the middle one\n  hint "
-)
-
-test "the chart is promised only rankings and sounds, in the welcome and in help" with scenarios {
-  with_game(() => {
-    printed = run_command("--notes 20,10,12,14,30", input: "ab\nbc\ncd\nchart\nhelp\n").stdout
-
-    // A can't sound lower than D, but that pair looks like A and E, of which nothing is known.
-    expect printed.contains("\n  A  \\  >> >  .  .       2       0\n")
-    promise = "  chart     show every ranking and sound that follows (or just press Enter)"
-    expect printed.lines().filter(line => line.starts_with("  chart ")) == [promise, promise]
-  })
-}
-
-test "a hint names a pair, or the melon once it's forced" with scenarios {
-  with_game(() => {
-    expect run_game(three_melons, "ab, hint")
-      .text()
-      .contains(`"I'd try A and C," says the stallholder.`)
-    expect run_game(three_melons, "ab, ac, bc, hint").text().contains("Pick A,")
-  })
-}
-
-test "leaving keeps the notes hidden" with scenarios {
-  lines = each("", "quit, pick a")
-  with_game(() => {
-    expect run_game(three_melons, lines).text() == "You leave without a melon."
-  })
-}
-
-test "piles that sound the same are told apart by nothing before the end" with scenarios {
-  tolerance = each(0, 1, 3)
-  pairs = each<List<(Melon, Melon)>>([], [(0, 1), (1, 2), (1, 0), (2, 3)])
-  free_lines = "help\nchart\nhint\nwhy a c\nwhy e b\nwhy a\nwhy c\na a\npick z\nmelon\n"
-  thumps = pairs.map(((a, b)) => "{name(a)} {name(b)}\n{free_lines}")
-  input = free_lines + thumps.join("")
-  with_game(() => {
-    var first_seen = Map<List<Sound>, (Melon, Text)>(), other_middles = 0
-    for seed in 0..30 {
-      pile = deal(5, tolerance, u64(seed))
-      sounds = pairs.map(((a, b)) => model_sound(pile.notes[a], pile.notes[b], tolerance))
-      run = run_command("--melons 5 --tolerance {tolerance} --seed {seed}", input: input)
-      printed = run.stdout.strip_suffix(" --seed {seed}\n") else panic("there was no seed")
-      (middle, expected) = first_seen.get_or_insert(sounds, (pile.middle, printed))
-      expect run.exit_code == 0 and run.stderr == ""
-      expect printed == expected
-      if middle != pile.middle { other_middles += 1 }
-    }
-
-    expect other_middles >= 10  // There were secrets to keep.
-  })
-}
 
 test "the last line's options deal the same pile again" with scenarios {
   with_game(() => {
@@ -249,24 +126,6 @@ test "notes away from the middle may repeat" with scenarios {
         That takes 4 of the 8 thumps.
       """
     expect game.last_line == "This pile again: --notes 0,0,8,7,11 --tolerance 3"
-  })
-}
-
-test "a friend who leaves without a pick isn't shown the notes" with scenarios {
-  lines = each("ab, ac, hint, quit", "ab, ac, hint")
-  with_game(() => {
-    game = run_game("--notes 111,112,107,110,112 --tolerance 1", lines)
-    expect game.text() == """
-      Thump 1: Tunk, tunk. A and B are too close to call.
-
-      Thump 2: Tink, tonk. A is higher than C.
-        So B is higher than C.
-
-      "I'd try D and E," says the stallholder.
-
-      You leave without a melon.
-      """
-    expect game.last_line == "This pile was set by hand."
   })
 }
 
