@@ -3,218 +3,17 @@ import random
 import server/scenarios { CommandResult, run_command }
 import ./chart { Thump }
 import ./ear { Sound }
+import ./games/bad_options { refusal }
 import ./games/transcript { run_game, three_melons }
 import ./model { chart_after, model_refusal, model_sound }
 import ./reader { Reader, letter, read_commands }
 
 pub fn with_game(scene: fn()) { scenarios.run(main, autostart: false, scene) }
 
-test "the last line's options deal the same pile again" with scenarios {
-  with_game(() => {
-    first = run_command("--melons 9 --tolerance 5", input: "pick a\n")
-    (_, some(options)) = first.stdout.cut_text("This pile again: ") else panic("no options")
-    expect run_command(options.trim(), input: "pick a\n") == first
-  })
-}
-
-test "the usual pile has seven melons and a tolerance of 3" with scenarios {
-  with_game(() => {
-    expect run_command("--seed 5") == run_command("--melons 7 --tolerance 3 --seed 5")
-  })
-}
-
-test "options out of range are refused" with scenarios {
-  arguments = each(
-    "--melons 1",
-    "--melons 8",
-    "--melons 27",
-    "--tolerance -1",
-    "--tolerance 1.5",
-    "--tolerance 1001",
-    "--seed x",
-  )
-  with_game(() => {
-    run = run_command(arguments)
-    expect run.exit_code == 2 and run.stdout == ""
-  })
-}
-
-test "notes that are set by hand play just as a seed's do, but for the last line" with scenarios {
-  (seeded, notes, lines) = each(
-    ("--melons 3 --seed 1", "112,115,110", "ab, ac, bc, why a c, pick a"),
-    ("--seed 7", "136,127,139,142,142,140,122", "ab, cd, ef, ac, ce, bg, pick c"),
-  )
-  input = lines.replace(", ", "\n")
-  with_game(() => {
-    (game, _) = run_command(seeded, input: input).stdout.cut_text("This pile again: ")
-    expect run_command("--notes {notes}", input: input)
-      == CommandResult { stdout: "{game}This pile again: --notes {notes} --tolerance 3\n" }
-  })
-}
-
-test "notes may be far apart, and come back without leading zeros" with scenarios {
-  lines = "ab, cb, hint, ac, pick c"
-  with_game(() => {
-    game = run_game("--tolerance 10 --notes 1000000,0,0500", lines)
-    expect game.text() == """
-      Thump 1: Tink, tonk. A is higher than B.
-
-      Thump 2: Tink, tonk. C is higher than B.
-        Still in the running: A and C.
-
-      "I'd try A and C," says the stallholder.
-
-      Thump 3: Tink, tonk. A is higher than C.
-        That settles it: C must have the middle note.
-
-      PROVED in 3 thumps. The middle melon had to be C.
-      From low to high, the notes were:
-        B 0  [C 500]  A 1000000
-
-      The stallholder proves this pile in 3 thumps. It's a draw, and she tips her hat.
-
-      C must have the middle note.
-        B is lower: C >> B
-        A is higher: A >> C
-        That takes 2 of the 3 thumps.
-
-      This proof didn't need:
-        AB
-      """
-    expect game.last_line == "This pile again: --notes 1000000,0,500 --tolerance 10"
-  })
-}
-
-test "notes away from the middle may repeat" with scenarios {
-  lines = "ab, ad, cd, de, bd, pick c"
-  with_game(() => {
-    game = run_game("--notes 0,0,8,7,11", lines)
-    expect game.text() == """
-      Thump 1: Tunk, tunk. A and B are too close to call.
-
-      Thump 2: Tonk, tink. A is lower than D.
-        So D is higher than B.
-
-      Thump 3: Tunk, tunk. C and D are too close to call.
-        So C is higher than A.
-
-      Thump 4: Tonk, tink. D is lower than E.
-        So E is higher than A, B and C.
-        Still in the running: B, C and D.
-
-      Thump 5: Tonk, tink. B is lower than D.
-        So C is higher than B.
-        Still in the running: C and D.
-
-      WRONG after 5 thumps. The middle melon was D, not C.
-      From low to high, the notes were:
-        A 0  B 0  D 7  [C 8]  E 11
-
-      The stallholder proves this pile in 8 thumps. She never guesses.
-
-      Your thumps don't settle C.
-        C could be higher than A, B and D.
-
-      The stallholder finishes the job:
-        AC BC CE
-
-      D must have the middle note.
-        A is lower: D >> A
-        B is lower: D >> A ~ B
-        C is higher: C ~ E >> D
-        E is higher: E >> D
-        That takes 4 of the 8 thumps.
-      """
-    expect game.last_line == "This pile again: --notes 0,0,8,7,11 --tolerance 3"
-  })
-}
-
-fn refusal(message: Str) -> CommandResult {
-  CommandResult { exit_code: 2, stderr: "thump: --notes: {message} (see --help)\n" }
-}
-
-test "a bad list is a bad option, and the message says what's wrong" with scenarios {
-  not_a_note = "must be a whole number from 0 to 1000000, in digits alone"
-  (arguments, message) = each<(Text, Text)>(
-    ("--notes 10,20,30,40", "must be an odd number of notes from 3 to 25, not 4"),
-    ("--notes 10,20,1000001", "note 3 {not_a_note}"),
-    ("--notes -10,20,30", "note 1 {not_a_note}"),
-    ("--notes=", "note 1 {not_a_note}"),
-    // These are reported before the shared note.
-    ("--notes 9,9,9,9", "must be an odd number of notes from 3 to 25, not 4"),
-    ("--notes 9,9,x", "note 3 {not_a_note}"),
-  )
-  with_game(() => {
-    expect run_command(arguments, input: "quit\n") == refusal(message)
-  })
-}
-
-test "a refusal names the first two melons that share the middle note" with scenarios {
-  (notes, melons) = each(
-    ("5,9,9", "B and C"),
-    ("5,5,5", "A and B"),
-    ("8,20,7,1,7,7,0", "C and E"),  // At a tolerance of 3, A can't be told from them either.
-    ("0,0,9,20,9", "C and E"),      // A and B share a note too, but not the middle one.
-  )
-  arguments = "--notes {notes}{each("", " --tolerance 0", " --tolerance 1000")}"
-  with_game(() => {
-    expect run_command(arguments, input: "quit\n")
-      == refusal("{melons} share the middle note, so no tolerance can tell them apart")
-  })
-}
-
-test "or else it names the middle melon, and the first that it can't be told from" with scenarios {
-  (notes, middle, other, tolerance) = each(
-    ("10,11,12", "B", "A", 3),
-    ("10,11,12 --tolerance 2", "B", "A", 2),
-    ("9,30,12,11,13,0,40", "C", "D", 3),  // A sounds like C too, but E tells those two apart.
-    ("10,10,11,30,30", "C", "A", 3),
-  )
-  with_game(() => {
-    expect run_command("--notes {notes}", input: "quit\n") == refusal(
-      "the middle melon, {middle}, can't be told from {other} at a tolerance of {tolerance}"
-    )
-  })
-}
-
 test "--help gives the rule for the middle melon, which a refusal sends me to" with scenarios {
   with_game(() => {
     help = run_command("--help").stdout.words().list().join(" ")
     expect help.contains("middle melon must be one that can be told from each of the others")
-  })
-}
-
-test "notes can't go with a size or a seed, even the usual size" with scenarios {
-  arguments = each(
-    "--notes 10,20,30 --melons 3",
-    "--melons 7 --notes 10,20,30,40,50,60,70",
-    "--notes 10,20,30 --seed 0",
-    "--melons 4 --notes 10,20,30,40",
-    "--notes=10,20,30 --seed=x",
-  )
-  with_game(() => {
-    expect run_command(arguments, input: "quit\n") == CommandResult {
-      exit_code: 2,
-      stderr: "thump: --notes can't go with --melons or --seed (see --help)\n",
-    }
-  })
-}
-
-test "a list that the shell has split at its spaces is a bad list too" with scenarios {
-  arguments = each("--notes 10, 20, 30", "--notes 10 20 30", "--notes=10,20,30 ,40,50")
-  with_game(() => {
-    expect run_command(arguments, input: "quit\n") == CommandResult {
-      exit_code: 2,
-      stderr: "thump: --notes takes just one list, with commas and no spaces (see --help)\n",
-    }
-  })
-}
-
-test "--notes isn't blamed for other mistakes" with scenarios {
-  arguments = each("10 20 30", "--melons 4", "--notes 10,20,30 --tolerance 1001")
-  with_game(() => {
-    run = run_command(arguments)
-    expect run.exit_code == 2 and not run.stderr.contains("--notes")
   })
 }
 
