@@ -20,6 +20,14 @@ test "options out of range are refused" {
   })
 }
 
+test "a bad size is told what the sizes are" {
+  with_game(() => {
+    run = run_command("--melons 8", input: "quit\n")
+    expect run.exit_code == 2 and run.stdout == ""
+    expect run.stderr.contains("must be an odd number from 3 to 25")
+  })
+}
+
 test "notes can't go with a size or a seed, even the usual size" {
   arguments = each(
     "--notes 10,20,30 --melons 3",

@@ -71,6 +71,60 @@ test "spare pairs are listed once, as first typed, even if they ruled out a tie"
   })
 }
 
+test "with a perfect ear, level melons can be part of a proof that beats her" {
+  lines = "ab, ac, hint, cd, de, chart, hint, pick c"
+  with_game(() => {
+    game = run_game("--notes 4,4,5,6,6 --tolerance 0", lines)
+    expect game.text() == """
+      Thump 1: Tunk, tunk. A and B are too close to call.
+        So A is level with B.
+
+      Thump 2: Tonk, tink. A is lower than C.
+        So C is higher than B.
+
+      "I'd try D and E," says the stallholder.
+
+      Thump 3: Tonk, tink. C is lower than D.
+        So D is higher than A and B.
+        Still in the running: A, B, C and E.
+
+      Thump 4: Tunk, tunk. D and E are too close to call.
+        So D is level with E.
+        So E is higher than A, B and C.
+        That settles it: C must have the middle note.
+
+           A  B  C  D  E   lower  higher
+        A  \\  =  << << <<      0       3  too low
+        B  =  \\  << << <<      0       3  too low
+        C  >> >> \\  << <<      2       2  the middle!
+        D  >> >> >> \\  =       3       0  too high
+        E  >> >> >> =  \\       3       0  too high
+
+        The middle melon has at most 2 lower and at most 2 higher.
+        Beside a column's melon, the row's:
+          >>  sounds higher
+          <<  sounds lower
+          =   has the same note
+
+      "You've heard enough. Pick C," says the stallholder.
+
+      PROVED in 4 thumps. The middle melon had to be C.
+      From low to high, the notes were:
+        A 4  B 4  [C 5]  D 6  E 6
+
+      The stallholder proves this pile in 5 thumps. You beat her by 1, and the melon is on the house!
+
+      C must have the middle note.
+        A is lower: C >> A
+        B is lower: C >> A ~ B
+        D is higher: D >> C
+        E is higher: E ~ D >> C
+        That takes 4 of the 4 thumps.
+      """
+    expect game.last_line == "This pile again: --notes 4,4,5,6,6 --tolerance 0"
+  })
+}
+
 test "a player who follows every hint draws with the stallholder" {
   arguments = "--melons {each(5, 7)} --tolerance {each(0, 3)} --seed {each(1, 2)}"
   with_game(() => {
@@ -188,6 +242,67 @@ test "a lucky pick may have been just one thump short" {
         A is higher: A >> B ~ E
         D is higher: D >> B ~ E
         That takes 5 of the 8 thumps.
+      """
+  })
+}
+
+test "on the largest pile, the notes go nine to a row" {
+  lines = "ok, a z, pick c"
+  with_game(() => {
+    game = run_game("--melons 25 --tolerance 1 --seed 18446744073709551615", lines)
+    expect game.text() == """
+      Thump 1: Tonk, tink. O is lower than K.
+
+      There's no melon Z. They go from A to Y.
+
+      LUCKY after 1 thump. C is the middle melon, but you hadn't proved it.
+      From low to high, the notes were:
+        F 137  X 137  R 140  Y 140  T 142  Q 145  J 147  A 148  B 151
+        O 154  P 154  M 158  [C 160]  N 161  V 162  K 163  D 164  U 164
+        E 167  H 167  S 167  W 167  L 171  G 174  I 174
+      For all you heard, they could have been:
+        [C 136]  F 137  X 137  R 140  Y 140  T 142  Q 145  J 147  A 148
+        B 151  O 154  P 154  M 158  N 161  V 162  K 163  D 164  U 164
+        E 167  H 167  S 167  W 167  L 171  G 174  I 174
+      Only your thumps count toward a proof, even if that pile would never be dealt.
+
+      The stallholder proves this pile in 41 thumps. She never guesses.
+
+      Your thumps don't settle C.
+        C could be lower than A, B, D, E, F, G, H, I, J, K, L, M, N, O, P, Q, R, S, T, U, V, W, X and Y.
+        C could be higher than A, B, D, E, F, G, H, I, J, K, L, M, N, O, P, Q, R, S, T, U, V, W, X and Y.
+
+      The stallholder finishes the job:
+        AB CD EF GH IJ LM NP QR ST UV WX AY AC CE CF CG CH CI JK LN
+        MN NO QS QT QU QV QW BX CJ CK CM CN CQ VX BC SV VW CV BN NQ
+        NV
+
+      C must have the middle note.
+        A is lower: C >> B >> A
+        B is lower: C >> B
+        F is lower: C >> F
+        J is lower: C >> J
+        M is lower: C ~ N >> M
+        O is lower: C ~ N >> O
+        P is lower: C ~ N >> P
+        Q is no higher: C ~ N ~ V >> Q
+        R is lower: C ~ N ~ V >> Q >> R
+        T is lower: C ~ N ~ V >> Q >> T
+        X is lower: C >> B >> X
+        Y is lower: C >> B >> A >> Y
+        D is higher: D >> C
+        E is higher: E >> C
+        G is higher: G >> H >> C
+        H is higher: H >> C
+        I is higher: I >> C
+        K is higher: K >> C
+        L is higher: L >> N ~ C
+        N is higher: N ~ V >> C
+        S is higher: S >> V >> C
+        U is higher: U >> V >> C
+        V is higher: V >> C
+        W is higher: W >> V >> C
+        That takes 25 of the 42 thumps.
       """
   })
 }

@@ -108,3 +108,33 @@ test "notes away from the middle may repeat" {
     expect game.last_line == "This pile again: --notes 0,0,8,7,11 --tolerance 3"
   })
 }
+
+test "if --notes is given twice, the last list counts" {
+  lines = "pick b"
+  with_game(() => {
+    game = run_game("--notes 5,9,9 --notes 0,10,20", lines)
+    expect game.text() == """
+      LUCKY after 0 thumps. B is the middle melon, but you hadn't proved it.
+      From low to high, the notes were:
+        A 0  [B 10]  C 20
+      For all you heard, they could have been:
+        [B -1]  A 0  C 20
+      Only your thumps count toward a proof, even if that pile would never be dealt.
+
+      The stallholder proves this pile in 3 thumps. She never guesses.
+
+      Your thumps don't settle B.
+        B could be lower than A and C.
+        B could be higher than A and C.
+
+      The stallholder finishes the job:
+        AB AC BC
+
+      B must have the middle note.
+        A is lower: B >> A
+        C is higher: C >> B
+        That takes 2 of the 3 thumps.
+      """
+    expect game.last_line == "This pile again: --notes 0,10,20 --tolerance 3"
+  })
+}

@@ -36,11 +36,122 @@ test "mistakes and repeats cost nothing" {
   })
 }
 
+test "a game goes on after mistakes, and takes a command in any of its forms" {
+  lines = "a a, melon, pick ab, thump a d,  Thump  aB , thump b c, , ?"
+  with_game(() => {
+    game = run_game("--notes 112,115,110", lines)
+    expect game.text() == """
+      That takes two different melons.
+
+      Type two letters to thump, as in A B, or help for the other commands.
+
+      Type two letters to thump, as in A B, or help for the other commands.
+
+      There's no melon D. They go from A to C.
+
+      Thump 1: Tunk, tunk. A and B are too close to call.
+
+      Thump 2: Tink, tonk. B is higher than C.
+        So A is higher than C.
+        Still in the running: A and B.
+
+           A  B  C   lower  higher
+        A  \\  ~  >       1       0
+        B  ~  \\  >>      1       0
+        C  <  << \\       0       2  too low
+
+        The middle melon has at most 1 lower and at most 1 higher.
+        Beside a column's melon, the row's:
+          >>  sounds higher
+          <<  sounds lower
+          >   is higher, but may sound alike
+          <   is lower, but may sound alike
+          ~   sounds alike, and isn't ranked
+
+      {talk.help}
+
+      You leave without a melon.
+      """
+    expect game.last_line == "This pile was set by hand."
+  })
+}
+
 test "an empty line shows the chart" {
   with_game(() => {
     printed = run_game(three_melons, "bc, , ").text()  // The input is "bc\n\n".
     expect printed == run_game(three_melons, "bc, chart").text()
     expect printed.contains("  B  .  \\  >>      1       0\n")
+  })
+}
+
+test "the news, the chart and why all say where there's room for just a tie" {
+  lines = "ab, bc, cd, chart, why a d, why d a, ad, chart, quit"
+  with_game(() => {
+    game = run_game("--notes 12,10,11,12,0 --tolerance 1", lines)
+    expect game.text() == """
+      Thump 1: Tink, tonk. A is higher than B.
+
+      Thump 2: Tunk, tunk. B and C are too close to call.
+        So A is higher than C.
+
+      Thump 3: Tunk, tunk. C and D are too close to call.
+        So A is at least as high as D.
+
+           A  B  C  D  E   lower  higher
+        A  \\  >> >  >= .       2       0
+        B  << \\  ~  .  .       0       1
+        C  <  ~  \\  ~  .       0       1
+        D  <= .  ~  \\  .       0       0
+        E  .  .  .  .  \\       0       0
+
+        The middle melon has at most 2 lower and at most 2 higher.
+        Beside a column's melon, the row's:
+          >>  sounds higher
+          <<  sounds lower
+          >   is higher, but may sound alike
+          <   is lower, but may sound alike
+          >=  is at least as high
+          <=  is no higher
+          ~   sounds alike, and isn't ranked
+          .   isn't ranked
+
+      A is at least as high as D.
+        By thump 1, A is at least 2 above B.
+        By thump 2, B is at most 1 below C.
+        By thump 3, C is at most 1 below D.
+        So A is no lower than D.
+
+      D is no higher than A.
+        By thump 1, A is at least 2 above B.
+        By thump 2, B is at most 1 below C.
+        By thump 3, C is at most 1 below D.
+        So A is no lower than D.
+
+      Thump 4: Tunk, tunk. A and D are too close to call.
+        So C is at least as high as B.
+        So D is higher than B.
+        So D is at least as high as C.
+
+           A  B  C  D  E   lower  higher
+        A  \\  >> >  ~+ .       2       0
+        B  << \\  ~- <  .       0       2
+        C  <  ~+ \\  ~- .       0       1
+        D  ~- >  ~+ \\  .       1       0
+        E  .  .  .  .  \\       0       0
+
+        The middle melon has at most 2 lower and at most 2 higher.
+        Beside a column's melon, the row's:
+          >>  sounds higher
+          <<  sounds lower
+          >   is higher, but may sound alike
+          <   is lower, but may sound alike
+          ~+  sounds alike, and is at least as high
+          ~-  sounds alike, and is no higher
+          .   isn't ranked
+
+      You leave without a melon.
+      """
+    expect game.last_line == "This pile was set by hand."
   })
 }
 
