@@ -1,5 +1,5 @@
-// The tests that run the real main are in games/, in a file for each part of the game. This file
-// starts the machine for them, since no other can name `main`.
+// The tests that run the real main are in play_*.tests, with a file for each part of the game, and
+// transcript.tests cuts up what a game prints.
 import server/scenarios { run_command }
 
 // Runs a scene on a simulated machine, where `run_command` starts the game.

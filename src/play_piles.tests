@@ -1,6 +1,6 @@
 // The pile that the options choose, and the last line, which says how to get it again.
 import server/scenarios { CommandResult, run_command }
-import ../main { with_game }
+import ./main { with_game }
 import ./transcript { run_game }
 
 with scenarios

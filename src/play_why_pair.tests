@@ -1,6 +1,6 @@
 // What `why A B` says of two melons.
 import server/scenarios
-import ../main { with_game }
+import ./main { with_game }
 import ./transcript { run_game, three_melons }
 
 with scenarios

@@ -1,6 +1,6 @@
 // What `why A` says of one melon.
 import server/scenarios
-import ../main { with_game }
+import ./main { with_game }
 import ./transcript { run_game, three_melons }
 
 with scenarios

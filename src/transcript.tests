@@ -1,6 +1,6 @@
 // Runs a game, and cuts up what it prints. A test calls these inside `with_game`.
 import server/scenarios { run_command }
-import ../talk
+import ./talk
 
 // The notes of this pile are A 112, B 115 and C 110.
 pub const three_melons = "--melons 3 --seed 1"

@@ -1,6 +1,6 @@
 // Command lines that are refused, and what the message says.
 import server/scenarios { CommandResult, run_command }
-import ../main { with_game }
+import ./main { with_game }
 
 with scenarios
 

@@ -1,6 +1,6 @@
 // What's printed after a pick: the verdict, the stallholder's count and the proof.
 import server/scenarios { run_command }
-import ../main { with_game }
+import ./main { with_game }
 import ./transcript { run_game, three_melons }
 
 with scenarios

@@ -1,7 +1,7 @@
 // Typing lines, and the replies to thumps, mistakes, `chart`, `hint` and `help`.
 import server/scenarios { run_command }
-import ../main { with_game }
-import ../talk
+import ./main { with_game }
+import ./talk
 import ./transcript { run_game, three_melons }
 
 with scenarios

@@ -1,15 +1,15 @@
 // Generated games, in which all that's printed is held to the models.
 import random
 import server/scenarios { run_command }
-import ../chart { Thump }
-import ../ear { Tolerance }
-import ../main { with_game }
-import ../model { chart_after, model_refusal, model_sound }
-import ../pile { Melon, Pile, PileSize, deal }
-import ../reader { Reader, letter, read_commands }
-import ../stallholder
-import ../talk
-import ./bad_options { refusal }
+import ./chart { Thump }
+import ./ear { Tolerance }
+import ./main { with_game }
+import ./model { chart_after, model_refusal, model_sound }
+import ./pile { Melon, Pile, PileSize, deal }
+import ./reader { Reader, letter, read_commands }
+import ./stallholder
+import ./talk
+import ./play_bad_options { refusal }
 import ./transcript { run_game }
 
 with scenarios
