@@ -2,7 +2,7 @@
 part proofs/chart
 
 import ./ear { Sound, Tolerance, sound_of }
-import ./gaps { AnyPile, Gaps }
+import ./gaps { UnboundedNotes, Gaps }
 import ./pile { Melon, all_melons, can_tell_apart, is_middle, notes_above, notes_below }
 
 pub data Thump { first: Melon, second: Melon, sound: Sound }
@@ -15,11 +15,8 @@ pub type Chart {
 }
   claim @gaps.size == @size
   // The bounds say exactly what the thumps say, no more and no less.
-  claim every notes: [Int] {
-    @gaps.allows(notes) == fits(notes, @size, @tolerance, @thumps)
-  }
-  claim every pile: AnyPile {
-    if @gaps.allows(pile.notes) { fits(pile.notes, @size, @tolerance, @thumps) }
+  claim every unbounded: UnboundedNotes {
+    @gaps.allows(unbounded.notes) == fits(unbounded.notes, @size, @tolerance, @thumps)
   }
   // The thumps never contradict each other, so any of them make a chart too.
   claim any notes: [Int] { fits(notes, @size, @tolerance, @thumps) }

@@ -1,6 +1,6 @@
 // Something that thumps may show, and the thumps that it takes to show it.
 import ./chart { Chart, Thump, misses_no_lead, misses_no_standing, would_hear }
-import ./gaps { AnyPile }
+import ./gaps { UnboundedNotes }
 import ./pile { Melon, is_middle, notes_above, notes_below }
 
 pub type Fact =
@@ -29,18 +29,18 @@ pub spec fn forces(chart: Chart, fact: Fact) -> Bool {
 
 // The fact is false of some pile that fits all of the chart's thumps but this one.
 pub spec fn is_needed(left_out: Thump, chart: Chart, fact: Fact) -> Bool {
-  any pile: AnyPile {
-    pile.notes.size == chart.size
-      and not is_true(fact, pile.notes)
+  any unbounded: UnboundedNotes {
+    unbounded.notes.size == chart.size
+      and not is_true(fact, unbounded.notes)
       and every thump in chart.thumps {
-        thump == left_out or would_hear(pile.notes, chart.tolerance, thump)
+        thump == left_out or would_hear(unbounded.notes, chart.tolerance, thump)
       }
   }
 }
 
 spec fn could_be_false(chart: Chart, fact: Fact) -> Bool {
-  any pile: AnyPile {
-    chart.is_fit_by(pile.notes) and not is_true(fact, pile.notes)
+  any unbounded: UnboundedNotes {
+    chart.is_fit_by(unbounded.notes) and not is_true(fact, unbounded.notes)
   }
 }
 

@@ -23,8 +23,10 @@ spec fn is_closed(rows: [List<Int?>]) -> Bool {
   }
 }
 
-// Any notes at all, even those that are too large for an Int.
-pub spec data AnyPile { notes: List<Int> }
+// Whole numbers of any size. In a claim, `every notes: [Int]` covers only those that fit in 64
+// bits, and the notes that the lemmas build to go against a chart may not. A claim about every
+// UnboundedNotes covers both kinds.
+pub spec data UnboundedNotes { notes: List<Int> }
 
 pub spec fn Gaps.bound(self, a: Int, b: Int) -> Int? { cell(@rows, a, b) }
 
@@ -65,14 +67,10 @@ pub fn Gaps.add(edit self, high: Int, low: Int, gap: Int) {
   require 0 <= high < @size, 0 <= low < @size
   proved require any notes: [Int] { @allows(notes) and notes[high] - notes[low] >= gap }
   claim @size == old @size
-  claim every notes: [Int] {
-    @allows(notes) == ((old self).allows(notes) and notes[high] - notes[low] >= gap)
-  }
-
-  claim every pile: AnyPile {
-    if @allows(pile.notes) {
-      (old self).allows(pile.notes) and pile.notes[high] - pile.notes[low] >= gap
-    }
+  claim every unbounded: UnboundedNotes {
+    @allows(unbounded.notes)
+      == ((old self).allows(unbounded.notes)
+        and unbounded.notes[high] - unbounded.notes[low] >= gap)
   }
 
   @rows = List.filled_by(@size, a => List.filled_by(@size, b => {

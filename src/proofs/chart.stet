@@ -117,30 +117,30 @@ pub proof fn higher_takes_a_difference(chart: Chart, notes: [Int], a: Melon, b: 
 // Whatever standing the chart doesn't give a melon, some pile that fits the thumps goes against.
 pub proof fn misses_no_standing(chart: Chart, notes: [Int], melon: Melon) {
   require 0 <= melon < chart.size, chart.is_fit_by(notes), chart.gaps.allows(notes)
-  claim chart.standing(melon) is :middle or any pile: AnyPile {
-    chart.is_fit_by(pile.notes) and not is_middle(pile.notes, melon)
+  claim chart.standing(melon) is :middle or any unbounded: UnboundedNotes {
+    chart.is_fit_by(unbounded.notes) and not is_middle(unbounded.notes, melon)
   }
 
-  claim chart.standing(melon) is :too_low or any pile: AnyPile {
-    chart.is_fit_by(pile.notes) and notes_above(pile.notes, melon) <= chart.size / 2
+  claim chart.standing(melon) is :too_low or any unbounded: UnboundedNotes {
+    chart.is_fit_by(unbounded.notes) and notes_above(unbounded.notes, melon) <= chart.size / 2
   }
 
-  claim chart.standing(melon) is :too_high or any pile: AnyPile {
-    chart.is_fit_by(pile.notes) and notes_below(pile.notes, melon) <= chart.size / 2
+  claim chart.standing(melon) is :too_high or any unbounded: UnboundedNotes {
+    chart.is_fit_by(unbounded.notes) and notes_below(unbounded.notes, melon) <= chart.size / 2
   }
 
-  low = AnyPile { notes: chart.gaps.lowest(notes, melon, 0) }
-  high = AnyPile { notes: chart.gaps.highest(notes, melon, 0) }
+  low = UnboundedNotes { notes: chart.gaps.lowest(notes, melon, 0) }
+  high = UnboundedNotes { notes: chart.gaps.highest(notes, melon, 0) }
   prove chart.is_fit_by(low.notes) and chart.is_fit_by(high.notes)
   prove chart.forces_middle(melon)
     or not is_middle(low.notes, melon)
     or not is_middle(high.notes, melon)
 
-  few_above = AnyPile { notes: chart.gaps.highest(notes, melon, 1) }
+  few_above = UnboundedNotes { notes: chart.gaps.highest(notes, melon, 1) }
   prove chart.is_fit_by(few_above.notes)
   prove notes_above(few_above.notes, melon) <= chart.count_above(melon)
 
-  few_below = AnyPile { notes: chart.gaps.lowest(notes, melon, 1) }
+  few_below = UnboundedNotes { notes: chart.gaps.lowest(notes, melon, 1) }
   prove chart.is_fit_by(few_below.notes)
   prove notes_below(few_below.notes, melon) <= chart.count_below(melon)
   prove chart.count_above(melon) + chart.count_below(melon) <= chart.size
@@ -150,10 +150,10 @@ pub proof fn misses_no_standing(chart: Chart, notes: [Int], melon: Melon) {
 pub proof fn misses_no_lead(chart: Chart, notes: [Int], high: Melon, low: Melon, gap: Int) {
   require 0 <= high < chart.size, 0 <= low < chart.size
   require chart.is_fit_by(notes), chart.gaps.allows(notes)
-  claim chart.leads_by(high, low, gap) or any pile: AnyPile {
-    chart.is_fit_by(pile.notes) and pile.notes[high] - pile.notes[low] < gap
+  claim chart.leads_by(high, low, gap) or any unbounded: UnboundedNotes {
+    chart.is_fit_by(unbounded.notes) and unbounded.notes[high] - unbounded.notes[low] < gap
   }
 
-  narrow = AnyPile { notes: chart.gaps.lowest(notes, high, gap) }
+  narrow = UnboundedNotes { notes: chart.gaps.lowest(notes, high, gap) }
   prove chart.is_fit_by(narrow.notes)
 }
