@@ -56,8 +56,8 @@ spec fn is_pair(thump: Thump, a: Int, b: Int) -> Bool {
 
 // In some pile that fits the thumps, a melon sounds different beside `a` than beside `b`.
 pub spec fn Chart.could_tell_apart(self, a: Int, b: Int) -> Bool {
-  any notes: [Int] {
-    @is_fit_by(notes) and can_tell_apart(notes, @tolerance, a, b)
+  any unbounded: UnboundedNotes {
+    @is_fit_by(unbounded.notes) and can_tell_apart(unbounded.notes, @tolerance, a, b)
   }
 }
 
@@ -151,8 +151,10 @@ pub fn Chart.rank(self, a: Melon, b: Melon) -> Rank {
 pub fn Chart.known_sound(self, a: Melon, b: Melon) -> Sound? {
   require 0 <= a < @size, 0 <= b < @size
   claim if result is some(sound) {
-    every notes: [Int] {
-      if @is_fit_by(notes) { sound_of(notes[a], notes[b], @tolerance) == sound }
+    every unbounded: UnboundedNotes {
+      if @is_fit_by(unbounded.notes) {
+        sound_of(unbounded.notes[a], unbounded.notes[b], @tolerance) == sound
+      }
     }
   }
 

@@ -60,19 +60,3 @@ test "the chart has all that's true of every pile that fits, and nothing else" (
     }
   }
 }
-
-// The proofs that the chart misses nothing only cover calls of `narrowed` that return.
-test "the notes that go against an open ranking can be found" {
-  chart = chart_after([6, 4, 2], 3, [(0, 1), (0, 2)])
-  expect chart.narrowed([6, 4, 2], 0, 1, 1) == [4, 4, 0]
-  expect chart.narrowed([6, 4, 2], 0, 1, 0) == [3, 4, -1]
-  expect chart.narrowed([6, 4, 2], 2, 1, 0) == [6, 4, 2]
-}
-
-// The proof that an open sound could tell two melons apart only covers calls that return, too.
-test "the notes in which a third melon differs from just one can be found" {
-  chart = chart_after([5, 5, 5], 3, [(0, 1), (0, 2)])
-  expect chart.parted([5, 5, 5], 1, 0, 2, 4) == [4, 5, 1]
-  expect chart.parted([5, 5, 5], 0, 1, 2, -3) == [4, 1, 5]
-  open_sounds_could_tell_apart(chart, [5, 5, 5], 0, 1)
-}

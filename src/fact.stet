@@ -38,6 +38,8 @@ pub spec fn is_needed(left_out: Thump, chart: Chart, fact: Fact) -> Bool {
   }
 }
 
+// The fact is false of some pile that fits. Here and above, that pile comes from the lemmas in
+// proofs/chart.stet, so its notes are unbounded.
 spec fn could_be_false(chart: Chart, fact: Fact) -> Bool {
   any unbounded: UnboundedNotes {
     chart.is_fit_by(unbounded.notes) and not is_true(fact, unbounded.notes)

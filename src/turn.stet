@@ -76,6 +76,8 @@ spec fn is_true_thump(thump: Thump, game: Game, line: [u8]) -> Bool {
 // A turn gives away nothing about the notes but the sound of the pair that was thumped, if any.
 // Take two games with the same chart, whatever their notes. Unless the line thumps a pair that
 // sounds different in the two, it gets the same reply in both, and their charts still match.
+// This is an ordinary function, with its rule as a ProofOnly result, because a lemma can't make a
+// call that edits a game.
 pub fn keeps_the_notes_hidden(edit one: Game, edit other: Game, line: [u8]) -> ProofOnly<Bool> {
   proved require identical(one.chart, other.chart)
   proved require if thumped_pair(line, one.chart.size) is some((a, b)) {

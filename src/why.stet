@@ -1,7 +1,10 @@
 // Explains a ranking in the chart, or a melon's standing, by the chains of thumps that lead to it.
 part proofs/why
 
-import ./chart { Chart, Rank, higher_takes_a_difference, open_sounds_could_tell_apart }
+import ./chart {
+  Chart, Rank, higher_takes_a_difference, known_sounds_cant_tell_apart,
+  open_sounds_could_tell_apart,
+}
 import ./command { name }
 import ./ear { Sound, sound_of }
 import ./fact { Fact, forces, thinned }

@@ -8,6 +8,10 @@ spec fn is_unranked_close_call(chart: Chart, a: Melon, b: Melon) -> Bool {
   chart.rank(a, b) is :unknown and chart.known_sound(a, b) == :too_close
 }
 
+// The next two rules are ordinary functions and not lemmas, because the prover only follows the
+// text of `explain` through a call that's made in code. Each returns its rule as a ProofOnly, since
+// code can't evaluate a spec function, and claims that it's true.
+
 // The player is sent after a third melon just when, for all they've heard, there could be one.
 pub fn sends_only_after_a_possible_melon(
   chart: Chart,
@@ -19,7 +23,8 @@ pub fn sends_only_after_a_possible_melon(
   proved require chart.is_fit_by(notes)
   claim result
 
-  open_sounds_could_tell_apart(chart, notes, a, b)
+  proof open_sounds_could_tell_apart(chart, notes, a, b)
+  proof known_sounds_cant_tell_apart(chart, a, b)
   is_sent = explain(chart, a, b)
     == "{name(a)} is not ranked against {name(b)}. "
       + "They sound alike, so look for a melon that differs from just one."
@@ -40,7 +45,8 @@ pub fn gives_up_only_for_good(
   proved require later.tolerance == chart.tolerance
   claim result
 
-  open_sounds_could_tell_apart(chart, notes, a, b)
+  proof open_sounds_could_tell_apart(chart, notes, a, b)
+  proof known_sounds_cant_tell_apart(chart, a, b)
   gives_up = explain(chart, a, b)
     == "{name(a)} is not ranked against {name(b)}. "
       + "They sound alike, and no melon differs from just one."
