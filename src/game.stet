@@ -1,6 +1,7 @@
 // One game: a hidden pile, the player's thumps, and the grade of the final pick.
 import ./chart { Chart, Thump }
 import ./ear { Sound, hear, sound_of }
+import ./fact { forces }
 import ./pile { Melon, Pile, has_one_middle, is_middle, sounding_the_same_keeps_the_middle }
 
 // The pile is private, and only comes out of a call that ends the game. A game is unique, so that
@@ -19,7 +20,7 @@ pub type Ending {
   pub readonly grade: Grade,
 }
   claim @chart.tolerance == @pile.tolerance and @chart.is_fit_by(@pile.notes)
-  claim (@grade is :proved) == is_forced(@chart, @pick)
+  claim (@grade is :proved) == forces(@chart, :middle(@pick))
   claim (@grade is :wrong) == not is_middle(@pile.notes, @pick)
   claim if @grade is :lucky(notes) { @chart.is_fit_by(notes) and not is_middle(notes, @pick) }
 
@@ -28,12 +29,6 @@ pub spec fn Game.hidden_pile(self) -> Pile { @pile }
 
 pub spec fn Game.hidden_sound(self, first: Melon, second: Melon) -> Sound {
   sound_of(@pile.notes[first], @pile.notes[second], @pile.tolerance)
-}
-
-pub spec fn is_forced(chart: Chart, pick: Int) -> Bool {
-  every notes: [Int] {
-    if chart.is_fit_by(notes) { is_middle(notes, pick) }
-  }
 }
 
 pub fn Game.new(take pile: Pile) -> Game {
@@ -83,7 +78,7 @@ pub fn Ending.resumed(self) -> Game { Game { pile: @pile, chart: @chart } }
 // No game is unwinnable: once every pair has been thumped, the middle melon is forced.
 pub proof fn thumping_every_pair_earns_a_proof(game: Game) {
   require game.chart.has_every_pair()
-  claim is_forced(game.chart, game.pile.middle)
+  claim forces(game.chart, :middle(game.pile.middle))
 
   prove every notes: [Int] {
     if game.chart.is_fit_by(notes) { is_middle(notes, game.pile.middle) }

@@ -1,7 +1,8 @@
 // A rival who gives hints and sets the score to beat. She has the player's ear, and chooses her
 // thumps from the chart alone.
 import ./chart { Chart }
-import ./game { Ending, Game, is_forced }
+import ./fact { forces }
+import ./game { Ending, Game }
 import ./pile { Melon, Pair, Pile }
 
 pub type Advice = thump(Pair) | pick(Melon)
@@ -14,7 +15,7 @@ fn distance_from_middle(chart: Chart, melon: Melon) -> Int {
 // those that seem nearest to the middle.
 pub fn advise(chart: Chart) -> Advice {
   // She never tells the player to guess, or to thump on once a pick would be proved.
-  claim if result is :pick(melon) { is_forced(chart, melon) }
+  claim if result is :pick(melon) { forces(chart, :middle(melon)) }
   claim if result is :thump(_) {
     every melon in 0..chart.size { not chart.forces_middle(melon) }
   }

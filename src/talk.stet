@@ -1,7 +1,8 @@
 // What the program says to the player.
 import ./chart { Chart, Rank, Thump, is_ranked }
 import ./command { Mistake, name }
-import ./game { Ending, is_forced }
+import ./fact { forces }
+import ./game { Ending }
 import ./pile { Melon, all_melons, is_middle }
 import ./stallholder { Advice }
 
@@ -147,7 +148,7 @@ fn lineup(notes: [Int], pick: Melon) -> Text {
 }
 
 pub fn verdict(ending: Ending) -> Text {
-  claim result.starts_with("PROVED") == is_forced(ending.chart, ending.pick)
+  claim result.starts_with("PROVED") == forces(ending.chart, :middle(ending.pick))
   claim result.starts_with("WRONG") == not is_middle(ending.pile.notes, ending.pick)
 
   pick = name(ending.pick)
