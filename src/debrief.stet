@@ -4,7 +4,7 @@ import ./command { name }
 import ./fact { thinned }
 import ./game { Ending }
 import ./stallholder
-import ./why
+import ./why_melon
 
 // A paragraph that lists the pairs of these thumps, or nothing if there are none.
 fn pairs_paragraph(heading: Str, thumps: [Thump]) -> Text {
@@ -22,11 +22,11 @@ fn spare_thumps(ending: Ending) -> Text {
 fn missing_thumps(ending: Ending) -> Text {
   finished = stallholder.finish_the_job(ending)
   pairs_paragraph("The stallholder finishes the job:", finished.thumps[ending.chart.thumps.size..])
-    + "\n\n{why.explain_melon(finished, ending.pile.middle)}"
+    + "\n\n{why_melon.explain(finished, ending.pile.middle)}"
 }
 
 pub fn paragraphs(ending: Ending) -> Text {
-  why.explain_melon(ending.chart, ending.pick) + match ending.grade {
+  why_melon.explain(ending.chart, ending.pick) + match ending.grade {
     :proved => spare_thumps(ending)
     :lucky(_) | :wrong => missing_thumps(ending)
   }

@@ -6,7 +6,8 @@ import ./grid
 import ./pile { Melon, Pair }
 import ./stallholder
 import ./talk
-import ./why
+import ./why_melon
+import ./why_pair
 
 pub type Outcome = reply(Text) | pick(Melon) | quit
 
@@ -35,11 +36,11 @@ pub fn play_line(edit game: Game, line: [u8]) -> Outcome fails nothing {
 
   // What's proved of `why` holds for the reply, with the melons in the order typed.
   claim if command.parse(line, old game.chart.size) returns :why((first, second)) {
-    result == :reply(why.explain(game.chart, first, second))
+    result == :reply(why_pair.explain(game.chart, first, second))
   }
 
   claim if command.parse(line, old game.chart.size) returns :why_melon(melon) {
-    result == :reply(why.explain_melon(game.chart, melon))
+    result == :reply(why_melon.explain(game.chart, melon))
   }
 
   // The game ends just when the player says so, and with the melon that they named.
@@ -54,8 +55,8 @@ pub fn play_line(edit game: Game, line: [u8]) -> Outcome fails nothing {
 
   match typed {
     :thump((first, second)) => :reply(thump(edit game, first, second))
-    :why((first, second)) => :reply(why.explain(game.chart, first, second))
-    :why_melon(melon) => :reply(why.explain_melon(game.chart, melon))
+    :why((first, second)) => :reply(why_pair.explain(game.chart, first, second))
+    :why_melon(melon) => :reply(why_melon.explain(game.chart, melon))
     :chart => :reply(grid.draw(game.chart))
     :hint => :reply(talk.hint(stallholder.advise(game.chart)))
     :help => :reply(talk.help)

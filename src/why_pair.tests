@@ -60,11 +60,3 @@ test "a pair that why gave up on may turn out to be level, but neither is higher
   expect explain(chart_after(notes, 1, pairs), 0, 1).ends_with("that either is higher.")
   expect chart_after(notes, 1, pairs + [(2, 3)]).rank(0, 1) == :level
 }
-
-test "a melon that's known to be level with another couldn't be lower or higher than it" {
-  expect explain_melon(chart_after([1, 1, 2, 3, 3], 0, [(0, 1)]), 0) == """
-    Your thumps don't settle A.
-      A could be lower than C, D and E.
-      A could be higher than C, D and E.
-    """
-}

@@ -1,6 +1,6 @@
-// Proves what `why` tells the player about two melons that sound alike, and what a chain shows. The
-// game never calls this code.
-part of why
+// Proves what `why` tells the player about two melons that sound alike. The game never calls this
+// code.
+part of why_pair
 
 spec fn is_unranked_close_call(chart: Chart, a: Melon, b: Melon) -> Bool {
   require 0 <= a < chart.size, 0 <= b < chart.size
@@ -58,31 +58,4 @@ pub fn gives_up_only_for_good(
     gives_up == (is_unranked_close_call(chart, a, b) and not chart.could_tell_apart(a, b))
       and not (gives_up and later.rank(a, b) is :above | :below)
   )
-}
-
-// In any pile that sounds like a chain, its ends are at least the sum of its gaps apart.
-proof fn gaps_add_up(chain: [Link], chart: Chart, high: Melon, low: Melon, notes: [Int]) {
-  require 0 <= high < notes.size, 0 <= low < notes.size
-  require is_chain(chain, chart, high, low), sounds_like(notes, chart.tolerance, chain)
-  claim notes[high] - notes[low] >= chain.sum(link => link.gap)
-
-  if chain.last() is some(last) {
-    gaps_add_up(chain[..chain.size - 1], chart, high, last.from, notes)
-  }
-}
-
-proof fn more_thumps_keep_a_chain(
-  chain: [Link],
-  fewer: Chart,
-  more: Chart,
-  high: Melon,
-  low: Melon,
-) {
-  require fewer.tolerance == more.tolerance, every thump in fewer.thumps { more.thumps.has(thump) }
-  require is_chain(chain, fewer, high, low)
-  claim is_chain(chain, more, high, low)
-
-  if chain.last() is some(last) {
-    more_thumps_keep_a_chain(chain[..chain.size - 1], fewer, more, high, last.from)
-  }
 }
