@@ -6,22 +6,23 @@ import ./ear { Sound, sound_of }
 import ./fact { thinned }
 import ./pile { Melon }
 
-// One thump, read as "the note of `from` minus the note of `to` is at least `gap`".
-pub data Link { from: Melon, to: Melon, gap: Int, thump_number: Int }
-
-// How the link's first melon sounds beside its second, as a chain shows it.
-spec fn link_sound(link: Link) -> Sound {
-  if link.gap > 0 { :higher } else { :too_close }
-}
+// One thump, read as "the note of `from` minus the note of `to` is at least `gap`". The sound is
+// that of `from` beside `to`. A clear thump is read from its higher melon, and a close call either
+// way.
+pub data Link { from: Melon, to: Melon, sound: Sound, gap: Int, thump_number: Int }
+  where sound is not :lower
 
 spec fn was_heard(link: Link, chart: Chart) -> Bool {
-  link.gap == (if link.gap > 0 { chart.tolerance + 1 } else { -chart.tolerance })
-    and any thump in chart.thumps {
-      (thump.first == link.from and thump.second == link.to and thump.sound == link_sound(link))
-        or (thump.first == link.to
-          and thump.second == link.from
-          and thump.sound == if link.gap > 0 { :lower } else { :too_close })
-    }
+  (gap, reversed) = if link.sound is :higher {
+    (chart.tolerance + 1, Sound.lower)
+  } else {
+    (-chart.tolerance, Sound.too_close)
+  }
+
+  link.gap == gap and any thump in chart.thumps {
+    (thump.first == link.from and thump.second == link.to and thump.sound == link.sound)
+      or (thump.first == link.to and thump.second == link.from and thump.sound == reversed)
+  }
 }
 
 // The links were all heard, and lead from `high` to `low` without a break.
@@ -37,7 +38,7 @@ pub spec fn sounds_like(notes: [Int], tolerance: Int, chain: [Link]) -> Bool {
   every link in chain {
     0 <= link.from < notes.size
       and 0 <= link.to < notes.size
-      and sound_of(notes[link.from], notes[link.to], tolerance) == link_sound(link)
+      and sound_of(notes[link.from], notes[link.to], tolerance) == link.sound
   }
 }
 
@@ -46,8 +47,12 @@ fn links(chart: Chart) -> List<Link> {
 
   var found = List<Link>()
   for index, thump in chart.thumps {
-    gap = if thump.sound is :too_close { -chart.tolerance } else { chart.tolerance + 1 }
-    link = Link { from: thump.first, to: thump.second, gap, thump_number: index + 1 }
+    (sound, gap) = match thump.sound {
+      :higher | :lower => (Sound.higher, chart.tolerance + 1)
+      :too_close => (Sound.too_close, -chart.tolerance)
+    }
+
+    link = Link { from: thump.first, to: thump.second, sound, gap, thump_number: index + 1 }
     if thump.sound is not :lower { found.push(link) }
     if thump.sound is not :higher { found.push(Link { ..link, from: link.to, to: link.from }) }
   }

@@ -20,7 +20,9 @@ spec fn line_is_true(note: Int, words: Str, explained: Int) -> Bool {
 // Words such as "C ~ D >> A".
 fn chain_words(high: Melon, chain: [Link]) -> Text {
   name(high)
-    + chain.map(link => " {if link.gap > 0 { ">>" } else { "~" }} {name(link.to)}").join("")
+    + chain
+      .map(link => " {if link.sound is :higher { ">>" } else { "~" }} {name(link.to)}")
+      .join("")
 }
 
 // Says how `other` stands to the melon that's being explained.
