@@ -19,10 +19,8 @@ spec fn line_is_true(note: Int, words: Str, explained: Int) -> Bool {
 
 // Words such as "C ~ D >> A".
 fn chain_words(high: Melon, chain: [Link]) -> Text {
-  name(high)
-    + chain
-      .map(link => " {if link.sound is :higher { ">>" } else { "~" }} {name(link.to)}")
-      .join("")
+  steps = chain.map(link => " {if link.sound is :higher { ">>" } else { "~" }} {name(link.to)}")
+  name(high) + steps.join("")
 }
 
 // Says how `other` stands to the melon that's being explained.
@@ -61,9 +59,20 @@ fn chain_line(kept: Chart, other: Melon, melon: Melon) -> Text {
   "{name(other)} is {words}: {chain_words(high, chain)}"
 }
 
+// Where other melons lie, beside the one that's being explained.
+type Side = lower | higher | no_higher | no_lower
+
+table is_on(side: Side, rank: Rank) -> Bool {
+  :lower     | :below              => true
+  :higher    | :above              => true
+  :no_higher | :below or :at_most  => true
+  :no_lower  | :above or :at_least => true
+  _          | _                   => false
+}
+
 // Thins the chart for a fact about a melon. Each side in turn gets a line for every melon that the
-// kept thumps give one of its ranks.
-fn grounds(chart: Chart, fact: Fact, melon: Melon, sides: [List<Rank>]) -> Text {
+// kept thumps put there.
+fn grounds(chart: Chart, fact: Fact, melon: Melon, sides: [Side]) -> Text {
   claim before chain_line(kept, _, explained) {
     identical(kept, thinned(chart, fact)) and explained == melon
   }
@@ -74,9 +83,9 @@ fn grounds(chart: Chart, fact: Fact, melon: Melon, sides: [List<Rank>]) -> Text 
 
   kept = thinned(chart, fact)
   var text = ""
-  for ranks in sides {
+  for side in sides {
     for other in kept.melons() {
-      if ranks.has(kept.rank(other, melon)) { text.add("\n  {chain_line(kept, other, melon)}") }
+      if is_on(side, kept.rank(other, melon)) { text.add("\n  {chain_line(kept, other, melon)}") }
     }
   }
 
@@ -85,13 +94,15 @@ fn grounds(chart: Chart, fact: Fact, melon: Melon, sides: [List<Rank>]) -> Text 
 
 // Says on which sides the melon could still have more than half the pile.
 fn doubts(chart: Chart, melon: Melon) -> Text {
-  higher = chart.melons().filter(other => chart.may_be_above(other, melon))
-  lower = chart.melons().filter(other => chart.may_be_above(melon, other))
+  could_be_lower_than = chart.melons().filter(other => chart.may_be_above(other, melon))
+  could_be_higher_than = chart.melons().filter(other => chart.may_be_above(melon, other))
   var text = ""
-  for (words, others) in [("lower", higher), ("higher", lower)] {
-    if others.size > chart.size / 2 {
-      text.add("\n  {name(melon)} could be {words} than {list_names(others)}.")
-    }
+  if could_be_lower_than.size > chart.size / 2 {
+    text.add("\n  {name(melon)} could be lower than {list_names(could_be_lower_than)}.")
+  }
+
+  if could_be_higher_than.size > chart.size / 2 {
+    text.add("\n  {name(melon)} could be higher than {list_names(could_be_higher_than)}.")
   }
 
   text
@@ -115,9 +126,9 @@ pub fn explain(chart: Chart, melon: Melon) -> Text {
   match chart.standing(melon) {
     // No melon shares the middle one's note, so each of the others is on just one side.
     :middle => "{name(melon)} must have the middle note."
-      + grounds(chart, :middle(melon), melon, [[:below, :at_most], [:above, :at_least]])
-    :too_low => "{name(melon)} is too low." + grounds(chart, :too_low(melon), melon, [[:above]])
-    :too_high => "{name(melon)} is too high." + grounds(chart, :too_high(melon), melon, [[:below]])
+      + grounds(chart, :middle(melon), melon, [:no_higher, :no_lower])
+    :too_low => "{name(melon)} is too low." + grounds(chart, :too_low(melon), melon, [:higher])
+    :too_high => "{name(melon)} is too high." + grounds(chart, :too_high(melon), melon, [:lower])
     :possible => "Your thumps don't settle {name(melon)}." + doubts(chart, melon)
   }
 }
