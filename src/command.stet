@@ -1,4 +1,5 @@
 // The lines that a player can type.
+import ./names { melon_named }
 import ./pile { Melon, Pair }
 
 pub type Command =
@@ -13,13 +14,8 @@ pub type Command =
 
 pub type Mistake = not_understood | no_such_melon(Melon) | same_melon
 
-const letters = "ABCDEFGHIJKLMNOPQRSTUVWXYZ"
-
-pub fn name(melon: Melon) -> Str { letters[melon..melon + 1] }
-
 fn parse_melon(word: Str, size: Int) -> Melon {
-  if word.size != 1 { fail Mistake.not_understood }
-  melon = letters.find_bytes(word.upper_ascii()) else fail Mistake.not_understood
+  melon = melon_named(word) else fail Mistake.not_understood
   if melon >= size { fail Mistake.no_such_melon(melon) }
   melon
 }

@@ -1,8 +1,8 @@
 // Shows the proof, once the pick has been graded.
 import ./chart { Thump }
-import ./command { name }
 import ./fact { thinned }
 import ./game { Ending }
+import ./names { name }
 import ./stallholder
 import ./why_melon
 

@@ -1,7 +1,7 @@
 // Draws the chart as a grid, with a row and a column for each melon.
 import ./chart { Chart, Rank, Standing, is_ranked }
-import ./command { name }
 import ./ear { Sound, sound_of }
+import ./names { name }
 import ./pile { Melon }
 
 table Mark       | symbol: Str | meaning: Str {

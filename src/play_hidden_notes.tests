@@ -1,9 +1,9 @@
 // Nothing but a pick gives the notes away.
 import server/scenarios { run_command }
-import ./command { name }
 import ./ear { Sound }
 import ./main { with_game }
 import ./model { model_sound }
+import ./names { name }
 import ./pile { Melon, deal }
 import ./transcript { run_game, three_melons }
 

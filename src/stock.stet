@@ -1,6 +1,6 @@
 // A pile that's set by hand, from a list of notes such as "112,115,110".
-import ./command { name }
 import ./ear { Tolerance }
+import ./names { name }
 import ./pile { Flaw, Pile, is_fair }
 
 const max_note = 1_000_000

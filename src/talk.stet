@@ -1,8 +1,9 @@
 // What the program says to the player.
 import ./chart { Chart, Rank, Thump, is_ranked }
-import ./command { Mistake, name }
+import ./command { Mistake }
 import ./fact { forces }
 import ./game { Ending }
+import ./names { list_names, name }
 import ./pile { Melon, all_melons, is_middle }
 import ./stallholder { Advice }
 
@@ -54,13 +55,6 @@ fn heard(thump: Thump) -> Text {
 }
 
 pub fn heard_again(thump: Thump) -> Text { "{heard(thump)} You'd heard that, so it's free." }
-
-// Words such as "A, B and C".
-pub fn list_names(melons: [Melon]) -> Text {
-  [.., last] = melons else panic("there's no melon to name")
-  if melons.size == 1 { return name(last) }
-  "{melons[..melons.size - 1].map(melon => name(melon)).join(", ")} and {name(last)}"
-}
 
 pub table rank_words(rank: Rank) -> Str {
   :above    => "higher than"

@@ -2,10 +2,9 @@
 // open.
 import ./chain { Link, gaps_add_up, is_chain, sounds_like, thinned_chain }
 import ./chart { Chart, Rank }
-import ./command { name }
 import ./fact { Fact, forces, thinned }
+import ./names { list_names, name }
 import ./pile { Melon }
-import ./talk { list_names }
 
 // What a player takes a line's words to say of its melon's note, beside the explained melon's.
 spec fn line_is_true(note: Int, words: Str, explained: Int) -> Bool {

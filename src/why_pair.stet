@@ -5,7 +5,7 @@ import ./chain { shortest_chain, total_gap }
 import ./chart {
   Chart, higher_takes_a_difference, known_sounds_cant_tell_apart, open_sounds_could_tell_apart,
 }
-import ./command { name }
+import ./names { name }
 import ./pile { Melon }
 import ./talk { rank_words }
 
