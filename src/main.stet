@@ -4,31 +4,12 @@ import system
 import ./chart { Chart }
 import ./debrief
 import ./game { Game }
+import ./pile { Melon, Pile, deal }
+import ./setup { Options, Origin, usual_size }
 import ./stallholder
 import ./stock { BadList }
 import ./talk
 import ./turn
-import ./ear { Tolerance }
-import ./pile { Melon, Pile, PileSize, deal }
-
-const usual_size = 7
-
-// Thump for the Middle Melon: find the melon with the middle note, by ear.
-// In any pile, the middle melon must be one that can be told from each of the others:
-// either the two sound different, or a third melon differs from just one of them.
-data Options {
-  melons: PileSize?,  // how many melons are in the pile, an odd number from 3 to 25 (7 by default)
-  tolerance: Tolerance = 3,  // the widest gap between notes that is too close to call
-  seed: u64?,  // deal the pile with this number, and not a random one
-  notes: Text?,  // deal these notes to A, B, C and so on, as in 112,115,110 (each 0 to 1000000)
-}
-  where notes is none or (melons is none and seed is none),
-    "--notes can't go with --melons or --seed"
-
-Options is cli.Cli { notes as "--notes LIST" }
-
-// Where a game's pile came from.
-type Origin = seed(u64) | by_hand
 
 // Prints a reply, and a blank line to set it off from what the player types next.
 fn say(text: Str) {
@@ -136,12 +117,6 @@ fn finish(take game: Game, pick: Melon?, origin: Origin) {
   }
 }
 
-fn pile_for(options: Options) -> (Pile, Origin) uses Random {
-  if options.notes is some(list) { return (stock.pile_from(list, options.tolerance), :by_hand) }
-  seed = options.seed else u64(Random.below(1_000_000))
-  (deal(options.melons else usual_size, options.tolerance, seed), :seed(seed))
-}
-
 fn deal_and_play(options: Options) uses Stdin, Console, Random {
   // The game is played on the notes that were given, or else on a pile of the size that was asked
   // for. Either has the tolerance that was asked for.
@@ -174,26 +149,10 @@ fn deal_and_play(options: Options) uses Stdin, Console, Random {
 
   claim if succeeds { finish called }
 
-  (pile, origin) = pile_for(options)
+  (pile, origin) = setup.pile_for(options)
   var game = Game(pile)
   pick = play(edit game)
   finish(game, pick, origin)
-}
-
-fn was_given(option: Str) -> Bool uses Env {
-  Env.args().any(argument => argument.cut('=').0 == option)
-}
-
-// The parser may stop before it comes to the rules for --notes, at a bad value for an option that
-// can't go with it, or at the pieces of a list that the shell has split.
-fn blaming_the_notes(take error: cli.Error) -> cli.Error uses Env {
-  if not was_given("--notes") { return error }
-  if was_given("--melons") or was_given("--seed") {
-    return cli.invalid("thump", "--notes can't go with --melons or --seed")
-  }
-
-  if error.reason is not :no_operands { return error }
-  cli.invalid("thump", "--notes takes just one list, with commas and no spaces")
 }
 
 fn main() -> u8 {
@@ -208,11 +167,10 @@ fn main() -> u8 {
   claim never uses deal except [deal_and_play]
   claim never uses stock.pile_from except [deal_and_play]
 
-  options = cli.read<Options>("thump") catch e { return cli.report(blaming_the_notes(e)) }
+  options = setup.read_options() catch e { return cli.report(e) }
   deal_and_play(options) catch e {
     return match e {
-      BadList(problem) =>
-        cli.report(cli.invalid("thump", system.unquoted_line("--notes: {problem}")))
+      BadList(problem) => cli.report(setup.bad_option(problem))
       io.Error(problem) => io.report(1, "thump: {problem}")
     }
   }
