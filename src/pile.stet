@@ -119,10 +119,11 @@ fn sounds_differ(notes: [Int], tolerance: Tolerance, a: Melon, b: Melon) -> Bool
   notes.any(third => hear(notes[a], third, tolerance) != hear(notes[b], third, tolerance))
 }
 
-// Why some notes can't be a pile.
+// Why some notes can't be a pile. A melon's *twin* has the same note. Its *double* has another
+// note, and yet can't be told from it at this tolerance.
 pub type Flaw =
   | bad_count(Int)
-  | shared_middle(Melon, Melon)
+  | shared_middle(middle: Melon, twin: Melon)
   | unclear_middle(middle: Melon, double: Melon, tolerance: Tolerance)
 
 // The notes really have this flaw, and it names the first melons that it could.
@@ -145,7 +146,8 @@ pub spec fn Flaw.is_true_of(self, notes: [Int], tolerance: Int) -> Bool {
   }
 }
 
-// Fails unless the notes have a middle melon that can be told from each of the others.
+// Fails with a Flaw unless there's an odd number of notes, from 3 to 25, and their middle melon can
+// be told from each of the others.
 pub fn Pile.new(take notes: List<Int>, tolerance: Tolerance) -> Pile {
   claim if succeeds { result.notes == old notes and result.tolerance == tolerance }
   claim succeeds == (PileSize.of(old notes.size) is not none and is_fair(old notes, tolerance))

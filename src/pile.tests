@@ -2,16 +2,21 @@ test "a middle melon that is only told apart through other melons is fair" {
   expect Pile([4, 0, 2], 3).middle == 2
 }
 
+test "a pile is refused if its middle melon has a twin" {
+  expect Pile([0, 5, 5], 0) fails :shared_middle(1, 2)
+}
+
 test "a pile is refused if its middle melon has a double" {
   expect Pile([0, 1, 2], 3) fails :unclear_middle(1, 0, 3)  // All three sound alike.
-  expect Pile([0, 5, 5], 0) fails :shared_middle(1, 2)
 
   // Nothing separates 20 from 21.
   expect Pile([0, 10, 20, 21, 40], 3) fails :unclear_middle(2, 3, 3)
   expect Pile([0, 17, 20, 21, 40], 3).middle == 2  // 17 is close to 20, but not to 21.
 }
 
-test "melons away from the middle may be doubles" { expect Pile([0, 0, 10, 20, 21], 3).middle == 2 }
+test "melons away from the middle may be twins or doubles" {
+  expect Pile([0, 0, 10, 20, 21], 3).middle == 2
+}
 
 test "a pile without a middle is refused" {
   expect Pile([], 0) fails :bad_count(0)
