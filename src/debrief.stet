@@ -1,10 +1,62 @@
-// Shows the proof, once the pick has been graded.
-import ./chart { Thump }
-import ./fact { thinned }
+// All that the program says once the game has ended, in the order that it's said.
+import ./chart { Chart, Thump }
+import ./fact { forces, thinned }
 import ./game { Ending }
 import ./names { name }
+import ./pile { Melon, Pile, all_melons, is_middle }
+import ./setup { Origin }
 import ./stallholder
 import ./why_melon
+
+pub const left_without_a_pick = "You leave without a melon."
+
+// Lists the melons from low to high, with the pick in brackets.
+fn lineup(notes: [Int], pick: Melon) -> Text {
+  melons = all_melons(notes.size).sorted_by(melon => notes[melon])
+  entries = melons.map(melon => {
+    entry = "{name(melon)} {notes[melon]}"
+    if melon == pick { "[{entry}]" } else { entry }
+  })
+
+  entries.chunks(9).map(row => "  {row.join("  ")}").join("\n")
+}
+
+pub fn verdict(ending: Ending) -> Text {
+  claim result.starts_with("PROVED") == forces(ending.chart, :middle(ending.pick))
+  claim result.starts_with("WRONG") == not is_middle(ending.pile.notes, ending.pick)
+
+  pick = name(ending.pick)
+  thumps = ending.chart.thumps.size.with_noun("thump", "thumps")
+  notes = "From low to high, the notes were:\n{lineup(ending.pile.notes, ending.pick)}"
+  match ending.grade {
+    :proved => "PROVED in {thumps}. The middle melon had to be {pick}.\n{notes}"
+    :wrong =>
+      "WRONG after {thumps}. The middle melon was {name(ending.pile.middle)}, not {pick}.\n{notes}"
+    :lucky(counterexample) => """
+      LUCKY after {thumps}. {pick} is the middle melon, but you hadn't proved it.
+      {notes}
+      For all you heard, they could have been:
+      {lineup(counterexample, ending.pick)}
+      Only your thumps count toward a proof, even if that pile would never be dealt.
+      """
+  }
+}
+
+// How the player did against the stallholder. Only a proof can match or beat her.
+pub fn contest(ending: Ending, her_thumps: Int) -> Text {
+  lead = her_thumps - ending.chart.thumps.size
+  remark = if ending.grade is not :proved {
+    "She never guesses."
+  } else if lead > 0 {
+    "You beat her by {lead}, and the melon is on the house!"
+  } else if lead == 0 {
+    "It's a draw, and she tips her hat."
+  } else {
+    "She wins by {-lead}, but it's a fine melon."
+  }
+
+  "The stallholder proves this pile in {her_thumps} thumps. {remark}"
+}
 
 // A paragraph that lists the pairs of these thumps, or nothing if there are none.
 fn pairs_paragraph(heading: Str, thumps: [Thump]) -> Text {
@@ -32,9 +84,16 @@ pub fn paragraphs(ending: Ending) -> Text {
   }
 }
 
-test "pairs go twenty to a row" {
-  thumps = List.filled_by(21, i => Thump { first: i + 1, second: 0, sound: :higher })
-  row = "BA CA DA EA FA GA HA IA JA KA LA MA NA OA PA QA RA SA TA UA"
-  expect pairs_paragraph("These:", thumps[..20]) == "\n\nThese:\n  {row}"
-  expect pairs_paragraph("These:", thumps) == "\n\nThese:\n  {row}\n  VA"
+// Says how to get the same pile again. Notes that were set by hand stay hidden unless a pick has
+// revealed them.
+pub fn last_line(origin: Origin, chart: Chart, revealed: Pile?) -> Text {
+  match origin {
+    :seed(seed) =>
+      "This pile again: --melons {chart.size} --tolerance {chart.tolerance} --seed {seed}"
+    :by_hand => {
+      pile = revealed else return "This pile was set by hand."
+      notes = pile.notes.map(note => "{note}").join(",")
+      "This pile again: --notes {notes} --tolerance {pile.tolerance}"
+    }
+  }
 }

@@ -4,7 +4,7 @@ import system
 import ./chart { Chart }
 import ./debrief
 import ./game { Game }
-import ./pile { Melon, Pile, deal }
+import ./pile { Melon, deal }
 import ./setup { Options, Origin, usual_size }
 import ./stallholder
 import ./stock { BadList }
@@ -63,39 +63,28 @@ fn play(edit game: Game) -> Melon? uses Stdin, Console {
   none
 }
 
-// Says how to get the same pile again. Notes that were set by hand stay hidden unless a pick has
-// revealed them.
-fn last_line(origin: Origin, chart: Chart, revealed: Pile?) -> Text {
-  match origin {
-    :seed(seed) =>
-      "This pile again: --melons {chart.size} --tolerance {chart.tolerance} --seed {seed}"
-    :by_hand => {
-      pile = revealed else return "This pile was set by hand."
-      notes = pile.notes.map(note => "{note}").join(",")
-      "This pile again: --notes {notes} --tolerance {pile.tolerance}"
-    }
-  }
-}
-
 // Grades the pick and shows the proof, if there is a pick, and says how to get the same pile again.
 fn finish(take game: Game, pick: Melon?, origin: Origin) {
   claim before Game.pick(graded, melon) { identical(graded, old game) and pick == melon }
-  claim before talk.verdict(ending) { last Game.pick returned graded and identical(ending, graded) }
-  claim pick is none or talk.verdict called
-  claim after talk.verdict(_) returned text { say(text) called }
+  claim before debrief.verdict(ending) {
+    last Game.pick returned graded and identical(ending, graded)
+  }
+
+  claim pick is none or debrief.verdict called
+  claim after debrief.verdict(_) returned text { say(text) called }
 
   // The stallholder only carries on once the grade and the count have been said. Those are of the
   // game as the player left it, and are said just once.
-  claim before talk.contest(ending, _) {
+  claim before debrief.contest(ending, _) {
     last Game.pick returned graded and identical(ending, graded)
   }
 
   claim before stallholder.finish_the_job(_) {
-    (any talk.verdict(_) returned grade { say(grade) called })
-      and any talk.contest(_, _) returned count { say(count) called }
+    (any debrief.verdict(_) returned grade { say(grade) called })
+      and any debrief.contest(_, _) returned count { say(count) called }
   }
 
-  claim talk.verdict.calls.size <= 1 and talk.contest.calls.size <= 1
+  claim debrief.verdict.calls.size <= 1 and debrief.contest.calls.size <= 1
 
   // The proof that's then shown is for that same game.
   claim before debrief.paragraphs(ending) {
@@ -107,13 +96,13 @@ fn finish(take game: Game, pick: Melon?, origin: Origin) {
 
   if pick is some(melon) {
     ending = game.pick(melon)
-    say(talk.verdict(ending))
-    say(talk.contest(ending, stallholder.thumps_needed(ending.pile)))
+    say(debrief.verdict(ending))
+    say(debrief.contest(ending, stallholder.thumps_needed(ending.pile)))
     say(debrief.paragraphs(ending))
-    Console.print(last_line(origin, ending.chart, ending.pile))
+    Console.print(debrief.last_line(origin, ending.chart, ending.pile))
   } else {
-    say("You leave without a melon.")
-    Console.print(last_line(origin, game.chart, none))
+    say(debrief.left_without_a_pick)
+    Console.print(debrief.last_line(origin, game.chart, none))
   }
 }
 

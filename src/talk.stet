@@ -1,10 +1,8 @@
-// What the program says to the player.
+// What the program says to the player while the game goes on.
 import ./chart { Chart, Rank, Thump, is_ranked }
 import ./command { Mistake }
-import ./fact { forces }
-import ./game { Ending }
 import ./names { list_names, name }
-import ./pile { Melon, all_melons, is_middle }
+import ./pile { Melon }
 import ./stallholder { Advice }
 
 pub const help = """
@@ -128,52 +126,4 @@ pub fn hint(advice: Advice) -> Text {
     :thump((first, second)) => "\"I'd try {name(first)} and {name(second)},\" says the stallholder."
     :pick(melon) => "\"You've heard enough. Pick {name(melon)},\" says the stallholder."
   }
-}
-
-// Lists the melons from low to high, with the pick in brackets.
-fn lineup(notes: [Int], pick: Melon) -> Text {
-  melons = all_melons(notes.size).sorted_by(melon => notes[melon])
-  entries = melons.map(melon => {
-    entry = "{name(melon)} {notes[melon]}"
-    if melon == pick { "[{entry}]" } else { entry }
-  })
-
-  entries.chunks(9).map(row => "  {row.join("  ")}").join("\n")
-}
-
-pub fn verdict(ending: Ending) -> Text {
-  claim result.starts_with("PROVED") == forces(ending.chart, :middle(ending.pick))
-  claim result.starts_with("WRONG") == not is_middle(ending.pile.notes, ending.pick)
-
-  pick = name(ending.pick)
-  thumps = ending.chart.thumps.size.with_noun("thump", "thumps")
-  notes = "From low to high, the notes were:\n{lineup(ending.pile.notes, ending.pick)}"
-  match ending.grade {
-    :proved => "PROVED in {thumps}. The middle melon had to be {pick}.\n{notes}"
-    :wrong =>
-      "WRONG after {thumps}. The middle melon was {name(ending.pile.middle)}, not {pick}.\n{notes}"
-    :lucky(counterexample) => """
-      LUCKY after {thumps}. {pick} is the middle melon, but you hadn't proved it.
-      {notes}
-      For all you heard, they could have been:
-      {lineup(counterexample, ending.pick)}
-      Only your thumps count toward a proof, even if that pile would never be dealt.
-      """
-  }
-}
-
-// How the player did against the stallholder. Only a proof can match or beat her.
-pub fn contest(ending: Ending, her_thumps: Int) -> Text {
-  lead = her_thumps - ending.chart.thumps.size
-  remark = if ending.grade is not :proved {
-    "She never guesses."
-  } else if lead > 0 {
-    "You beat her by {lead}, and the melon is on the house!"
-  } else if lead == 0 {
-    "It's a draw, and she tips her hat."
-  } else {
-    "She wins by {-lead}, but it's a fine melon."
-  }
-
-  "The stallholder proves this pile in {her_thumps} thumps. {remark}"
 }

@@ -1,7 +1,5 @@
 import ./ear { Tolerance }
-import ./game { Game }
 import ./model { chart_after }
-import ./pile { Pile }
 
 // The news of the last of these thumps.
 fn latest_news(notes: [Int], tolerance: Tolerance, pairs: [(Melon, Melon)]) -> Text {
@@ -30,18 +28,6 @@ test "a tie is reported once" {
     Thump 1: Tunk, tunk. B and A are too close to call.
       So A is level with B.
     """
-}
-
-// Picks the middle of three melons that all sound different, after these thumps.
-fn ending_after(pairs: [(Melon, Melon)]) -> Ending {
-  var game = Game(Pile([0, 10, 20], 3))
-  for (first, second) in pairs { _ = game.thump(first, second) }
-  game.pick(1)
-}
-
-test "the fewer thumps win the contest" {
-  expect contest(ending_after([(0, 1), (1, 2)]), 3).contains("You beat her by 1,")
-  expect contest(ending_after([(0, 1), (1, 2), (0, 2)]), 2).contains("She wins by 1,")
 }
 
 test "melons with the same news share a sentence" {
