@@ -58,30 +58,39 @@ pub fn contest(ending: Ending, her_thumps: Int) -> Text {
   "The stallholder proves this pile in {her_thumps} thumps. {remark}"
 }
 
-// A paragraph that lists the pairs of these thumps, or nothing if there are none.
-fn pairs_paragraph(heading: Str, thumps: [Thump]) -> Text {
-  if thumps.is_empty() { return "" }
+// Lists the pairs of these thumps under a heading.
+fn pair_list(heading: Str, thumps: [Thump]) -> Text {
   pairs = thumps.map(thump => "{name(thump.first)}{name(thump.second)}")
-  "\n\n{heading}" + pairs.chunks(20).map(row => "\n  {row.join(" ")}").join("")
+  heading + pairs.chunks(20).map(row => "\n  {row.join(" ")}").join("")
 }
 
-fn spare_thumps(ending: Ending) -> Text {
+// The thumps that the proof of a proved pick doesn't keep.
+fn spare_thumps(ending: Ending) -> List<Thump> {
   kept = thinned(ending.chart, :middle(ending.pick))
-  dropped = ending.chart.thumps.filter(thump => not kept.thumps.has(thump))
-  pairs_paragraph("This proof didn't need:", dropped)
+  ending.chart.thumps.filter(thump => not kept.thumps.has(thump))
 }
 
-fn missing_thumps(ending: Ending) -> Text {
-  finished = stallholder.finish_the_job(ending)
-  pairs_paragraph("The stallholder finishes the job:", finished.thumps[ending.chart.thumps.size..])
-    + "\n\n{why_melon.explain(finished, ending.pile.middle)}"
-}
-
+// Says what `why` would have said of the pick. A proved pick then gets its spare thumps. Any other
+// gets the thumps with which the stallholder finishes the job, and her proof of the middle melon.
 pub fn paragraphs(ending: Ending) -> Text {
-  why_melon.explain(ending.chart, ending.pick) + match ending.grade {
-    :proved => spare_thumps(ending)
-    :lucky(_) | :wrong => missing_thumps(ending)
+  var said: List<Text> = [why_melon.explain(ending.chart, ending.pick)]
+  match ending.grade {
+    :proved => {
+      spare = spare_thumps(ending)
+      if not spare.is_empty() { said.push(pair_list("This proof didn't need:", spare)) }
+    }
+    :lucky(_) | :wrong => {
+      finished = stallholder.finish_the_job(ending)
+      hers = finished.thumps[ending.chart.thumps.size..]
+      if not hers.is_empty() {
+        said.push(pair_list("The stallholder finishes the job:", hers))
+      }
+
+      said.push(why_melon.explain(finished, ending.pile.middle))
+    }
   }
+
+  said.join("\n\n")
 }
 
 // Says how to get the same pile again. Notes that were set by hand stay hidden unless a pick has

@@ -15,6 +15,6 @@ test "the fewer thumps win the contest" {
 test "pairs go twenty to a row" {
   thumps = List.filled_by(21, i => Thump { first: i + 1, second: 0, sound: :higher })
   row = "BA CA DA EA FA GA HA IA JA KA LA MA NA OA PA QA RA SA TA UA"
-  expect pairs_paragraph("These:", thumps[..20]) == "\n\nThese:\n  {row}"
-  expect pairs_paragraph("These:", thumps) == "\n\nThese:\n  {row}\n  VA"
+  expect pair_list("These:", thumps[..20]) == "These:\n  {row}"
+  expect pair_list("These:", thumps) == "These:\n  {row}\n  VA"
 }
