@@ -1,6 +1,7 @@
-// Command lines that are refused, and what the message says.
+// Command lines that are refused, what the message says, and the --help that it points to.
 import server/scenarios { CommandResult, run_command }
 import ./main { with_game }
+import ./setup { usual_size }
 
 with scenarios
 
@@ -107,5 +108,19 @@ test "or else it names the middle melon, and the first that it can't be told fro
     expect run_command("--notes {notes}", input: "quit\n") == refusal(
       "the middle melon, {middle}, can't be told from {other} at a tolerance of {tolerance}"
     )
+  })
+}
+
+test "--help gives the rule for the middle melon, which a refusal sends me to" {
+  with_game(() => {
+    help = run_command("--help").stdout.words().list().join(" ")
+    expect help.contains("middle melon must be one that can be told from each of the others")
+  })
+}
+
+test "--help lists --notes, and the usual size" {
+  with_game(() => {
+    help = run_command("--help").stdout
+    expect help.contains("\n  --notes LIST ") and help.contains("({usual_size} by default)")
   })
 }

@@ -28,7 +28,8 @@ fn was_given(option: Str) -> Bool uses Env {
 
 // Reads the command line. The parser stops at its first complaint, which may be only a symptom of a
 // mistake with --notes: a bad value for an option that can't go with it anyway, or the pieces of a
-// list that the shell has split. So those two mistakes are worded here, from what was typed.
+// list that the shell has split. So those two mistakes are worded here, from what was typed, and
+// the `where` on Options needs no message.
 pub fn read_options() -> Options {
   cli.read<Options>("thump") catch error {
     if not was_given("--notes") { fail error }
