@@ -1,4 +1,4 @@
-import ./model { SharpEar, chart_after, fitting_piles, model_sound }
+import ./model { SmallGame, chart_after, fitting_piles, model_sound }
 
 test "two melons that sound alike are ranked through a third that differs from just one" {
   expect chart_after([6, 4, 2], 3, [(0, 1)]).rank(0, 1) == :unknown
@@ -30,17 +30,11 @@ test "whole numbers can leave room for just a tie" {
   expect chart_after([5, 5], 0, [(0, 1)]).rank(0, 1) == :level
 }
 
-type SmallNote = Int where 0 <= it <= 6
-type OneOfFour = Int where 0 <= it <= 3
-
 test "the chart has all that's true of every pile that fits, and nothing else" (
-  notes: [SmallNote; 4],
-  tolerance: SharpEar,
-  pairs: List<(OneOfFour, OneOfFour)>,
+  game: SmallGame<4, 6>,
 ) {
-  chart =
-    chart_after(notes.map(note => Int(note)), tolerance, pairs.map(((a, b)) => (Int(a), Int(b))))
-  piles = fitting_piles(4, tolerance, chart.thumps)
+  chart = game.chart()
+  piles = fitting_piles(4, game.tolerance, chart.thumps)
   for a in 0..4 {
     for b in 0..4 {
       signs = Set.of(piles.map(pile => (pile[a] - pile[b]).sign()))
@@ -55,7 +49,7 @@ test "the chart has all that's true of every pile that fits, and nothing else" (
 
       expect chart.rank(a, b) == expected
 
-      sounds = Set.of(piles.map(pile => model_sound(pile[a], pile[b], tolerance))).keys()
+      sounds = Set.of(piles.map(pile => model_sound(pile[a], pile[b], game.tolerance))).keys()
       expect chart.known_sound(a, b) == if sounds is [only] { some(only) } else { none }
     }
   }

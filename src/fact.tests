@@ -1,5 +1,5 @@
 import ./chart { Thump }
-import ./model { chart_after, fitting_piles }
+import ./model { OneOf, chart_after, fitting_piles }
 import ./pile { deal }
 
 fn pairs_of(chart: Chart) -> List<(Melon, Melon)> {
@@ -27,13 +27,11 @@ fn is_forced_by(thumps: [Thump], tolerance: Int, fact: Fact) -> Bool {
   })
 }
 
-type OneOfFive = Int where 0 <= it <= 4
-
 test "the kept thumps force a standing in all the piles that fit, and none can be spared" (
   is_ear_perfect: Bool,
   seed: u64,
-  opening: List<(OneOfFive, OneOfFive)>,
-  melon: OneOfFive,
+  opening: List<(OneOf<5>, OneOf<5>)>,
+  melon: OneOf<5>,
 ) {
   tolerance = Int(not is_ear_perfect)
   var pairs = List<(Melon, Melon)>()

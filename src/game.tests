@@ -1,5 +1,5 @@
 import ./ear { Tolerance }
-import ./model { SharpEar, fitting_piles, model_sound }
+import ./model { OneOf, SharpEar, fitting_piles, model_sound }
 import ./pile { PileSize, deal }
 
 fn game_after(notes: [Int], tolerance: Tolerance, pairs: [(Melon, Melon)]) -> Game {
@@ -24,12 +24,10 @@ test "a proof doesn't need the others to be ranked among themselves" {
   expect game.pick(2).grade == :proved
 }
 
-type OneOfFive = Int where 0 <= it <= 4
-
 test "grades and standings agree with a list of all the piles that fit" (
   tolerance: SharpEar,
   seed: u64,
-  skipped: List<(OneOfFive, OneOfFive)>,
+  skipped: List<(OneOf<5>, OneOf<5>)>,
 ) {
   pile = deal(5, tolerance, seed)
   var pairs = List<(Melon, Melon)>()

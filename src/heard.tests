@@ -2,7 +2,7 @@
 // no code with the chart, and works everything out afresh.
 import ./chart { Thump }
 import ./ear { Sound }
-import ./model { SharpEar, chart_after, fitting_piles }
+import ./model { SmallGame, fitting_piles }
 
 pub data Heard { size: Int, tolerance: Int, thumps: List<Thump>, least: List<List<Int?>> }
 
@@ -92,22 +92,14 @@ pub fn Heard.thinned(self, follows: fn(Heard) -> Bool) -> Heard {
   Heard(@size, @tolerance, kept)
 }
 
-type SmallNote = Int where 0 <= it <= 6
-type OneOfFour = Int where 0 <= it <= 3
-
-test "it shows just the gaps that every pile that fits has" (
-  notes: [SmallNote; 4],
-  tolerance: SharpEar,
-  pairs: List<(OneOfFour, OneOfFour)>,
-) {
-  chart =
-    chart_after(notes.map(note => Int(note)), tolerance, pairs.map(((a, b)) => (Int(a), Int(b))))
-  heard = Heard(4, tolerance, chart.thumps)
-  piles = fitting_piles(4, tolerance, chart.thumps)
+test "it shows just the gaps that every pile that fits has" (game: SmallGame<4, 6>) {
+  chart = game.chart()
+  heard = Heard(4, game.tolerance, chart.thumps)
+  piles = fitting_piles(4, game.tolerance, chart.thumps)
   for a in 0..4 {
     for b in 0..4 {
       least = piles.map(pile => pile[a] - pile[b]).min() else panic("no pile fits")
-      for gap in -tolerance..=3 * (tolerance + 1) {
+      for gap in -game.tolerance..=3 * (game.tolerance + 1) {
         expect heard.shows(a, b, gap) == (least >= gap)
       }
     }

@@ -4,6 +4,21 @@ import ./ear { Sound, Tolerance }
 
 pub type SharpEar = Int where 0 <= it <= 2
 
+// Generated numbers are kept small, so that notes are often close and pairs often share a melon.
+pub type UpTo<most> = Int where 0 <= it <= most
+pub type OneOf<size> = Int where 0 <= it < size
+
+// Some thumps on a pile of this size, whose notes go from 0 to `top_note`.
+pub data SmallGame<size, top_note> {
+  notes: [UpTo<top_note>; size],
+  tolerance: SharpEar,
+  pairs: List<(OneOf<size>, OneOf<size>)>,
+}
+
+pub fn SmallGame.chart(self) -> Chart {
+  chart_after(@notes.map(note => Int(note)), @tolerance, @pairs.map(((a, b)) => (Int(a), Int(b))))
+}
+
 pub fn model_sound(first: Int, second: Int, tolerance: Int) -> Sound {
   if first - second > tolerance { return :higher }
   if second - first > tolerance { return :lower }

@@ -4,7 +4,7 @@ import server/scenarios { run_command }
 import ./chart { Thump }
 import ./ear { Tolerance }
 import ./main { with_game }
-import ./model { chart_after, model_refusal, model_sound }
+import ./model { UpTo, chart_after, model_refusal, model_sound }
 import ./pile { Melon, Pile, PileSize, deal }
 import ./reader { Reader, letter, read_commands }
 import ./stallholder
@@ -132,13 +132,11 @@ test "every phrase comes up in these games, and follows from the thumps" {
   })
 }
 
-type FewThumps = Int where 0 <= it <= 30
-
 test "all that any game prints follows from its thumps" (
   melons: PileSize,
   tolerance: Tolerance,
   seed: u64,
-  thumps: FewThumps,
+  thumps: UpTo<30>,
   pick: u8?,
 ) {
   with_game(() => {
@@ -186,7 +184,7 @@ test "all that a game with --notes prints follows from its thumps" (
   melons: PileSize,
   tolerance: Tolerance,
   seed: u64,
-  thumps: FewThumps,
+  thumps: UpTo<30>,
   pick: u8?,
 ) {
   notes = bunched_notes(melons, tolerance, seed)

@@ -1,4 +1,4 @@
-import ./model { model_sound }
+import ./model { UpTo, model_sound }
 
 test "the notes are taken in order, however far apart they are" {
   expect pile_from("112,115,110", 3).notes == [112, 115, 110]
@@ -42,10 +42,8 @@ test "whether the middle melon can be told from the others depends on the tolera
   expect pile_from(each("0,5,5", "0,9,9,20,30"), tolerance) fails :bad_pile(:shared_middle(1, 2))
 }
 
-type SmallNote = Int where 0 <= it <= 9
-
 test "a list is refused only if another melon sounds just as the middle one does" (
-  notes: [SmallNote; 5],
+  notes: [UpTo<9>; 5],
 ) {
   tolerance = each(0, 1, 3)
   list = notes.map(note => "{note}").join(",")

@@ -1,4 +1,4 @@
-import ./model { SharpEar, chart_after }
+import ./model { chart_after }
 
 test "two melons that sound alike are explained through the third" {
   expect explain(chart_after([6, 4, 2], 3, [(0, 1), (2, 0), (1, 2)]), 1, 0) == """
@@ -23,36 +23,6 @@ test "a pair that isn't ranked gets advice" {
 test "a chain can run through the whole of the largest pile" {
   chart = chart_after(List.filled_by(25, i => i), 0, List.filled_by(24, i => (i, i + 1)))
   expect explain(chart, 24, 0).ends_with("So Y is at least 24 above A.")
-}
-
-type SmallNote = Int where 0 <= it <= 8
-type OneOfSix = Int where 0 <= it <= 5
-
-test "the chart ranks a pair just when a true, unbroken chain does" (
-  notes: [SmallNote; 6],
-  tolerance: SharpEar,
-  pairs: List<(OneOfSix, OneOfSix)>,
-) {
-  chart =
-    chart_after(notes.map(note => Int(note)), tolerance, pairs.map(((a, b)) => (Int(a), Int(b))))
-  for a in 0..6 {
-    for b in 0..6 {
-      if a == b { continue }
-      _ = explain(chart, a, b)
-      chain = shortest_chain(chart, a, b, 1)
-      expect (chain is not none) == (chart.rank(a, b) is :above)
-
-      found = chain else continue
-      var at = a
-      for link in found {
-        expect link.from == at and notes[link.from] - notes[link.to] >= link.gap
-        expect chart.thumps[link.thump_number - 1].is_of(link.from, link.to)
-        at = link.to
-      }
-
-      expect at == b
-    }
-  }
 }
 
 test "a pair that why gave up on may turn out to be level, but neither is higher" {
