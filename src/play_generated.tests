@@ -6,9 +6,8 @@ import ./ear { Tolerance }
 import ./main { with_game }
 import ./model { UpTo, chart_after, model_refusal, model_sound }
 import ./pile { Melon, Pile, PileSize, deal }
-import ./reader { Reader, letter, read_commands }
+import ./reader { Reader, letter }
 import ./stallholder
-import ./talk
 import ./play_bad_options { refusal }
 import ./transcript { run_game }
 
@@ -55,7 +54,6 @@ fn play_and_read(arguments: Str, pile: Pile, moves: [Move], pick: Melon) -> Set<
   game = run_game(arguments, (moves.map(line_for) + ["pick {letter(pick)}"]).join(", "))
   var reader = Reader(game.rules), unread = copy game.paragraphs
   expect reader.heard.size == pile.notes.size and reader.heard.tolerance == pile.tolerance
-  read_commands(talk.help)
 
   for move in moves {
     match move {

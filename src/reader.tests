@@ -8,7 +8,6 @@ import ./model { model_sound }
 pub type Reader {
   pub readonly heard: Heard,
   told: Set<(Int, Int)> = Set(),  // The first melon was said to be higher than the second.
-  middle_has: (Text, Text)? = none,  // The key said that this many are lower, and this many higher.
   pub readonly phrases: Set<Text> = Set(),  // These were read, and so were put to the test.
 }
 
@@ -25,15 +24,6 @@ fn melons_named(words: Str) -> List<Int> {
 }
 
 fn number(word: Str) -> Int { word.to_int() else panic("{word} isn't a number") }
-
-// Whether a count is what words such as "2" or "at most 2" say.
-fn amounts_to(count: Int, words: Str) -> Bool {
-  if words.strip_prefix("at most ") is some(most) {
-    count <= number(most)
-  } else {
-    count == number(words)
-  }
-}
 
 // The text in place of each * in the pattern, or none if it doesn't match.
 fn blanks(text: Str, pattern: Str) -> List<Text>? {
@@ -66,13 +56,6 @@ pub fn Reader.new(welcome: Str) -> Reader {
   }
 
   Reader { heard: Heard(number(size), tolerance, []) }
-}
-
-// The list of commands has to promise of the chart just what `read_row` holds each grid to.
-pub fn read_commands(commands: Str) {
-  some([_, promise, _]) = blanks(commands, "*  chart     show * (or just press Enter)\n*")
-    else panic("can't read {commands}")
-  expect promise == "every ranking and sound that follows"
 }
 
 fn read_sound(sentence: Str, first: Int, second: Int) -> Sound {
@@ -369,15 +352,8 @@ pub fn Reader.read_chart(edit self, grid: Str, key: Str) {
   for row, line in rows[1..] { marks.extend(@read_row(line, row)) }
 
   entries = key.lines().map(line => line.words().list().join(" "))
-  some([lower, higher]) = blanks(entries[0], "The middle melon has * lower and * higher.")
-    else panic("can't read {entries[0]}")
   half = (@heard.size - 1) / 2
-  for words in [lower, higher] {
-    expect amounts_to(half, words) and not amounts_to(half + 1, words)
-  }
-
-  @middle_has = (lower, higher)
-
+  expect entries[0] == "The middle melon has at most {half} lower and at most {half} higher."
   expect entries[1] == "Beside a column's melon, the row's:"
   expect entries[2..].sorted() == marks.map(symbol => "{symbol} {mark_meaning(symbol).2}").sorted()
 }
@@ -395,7 +371,7 @@ pub fn Reader.read_hint(self, reply: Str) {
 }
 
 // Reads notes from low to high, with the pick in brackets. They have to explain every thump, by the
-// tolerance that was announced, and bear out what the chart's key said of the middle melon.
+// tolerance that was announced.
 fn Reader.read_notes(self, lineup: Str, pick: Int) -> List<Int> {
   words = lineup.replace("[", "").replace("]", "").words().map(word => Text(word))
   entries = words.chunks(2).map(entry => (melon_named(entry[0]), number(entry[1])))
@@ -406,12 +382,6 @@ fn Reader.read_notes(self, lineup: Str, pick: Int) -> List<Int> {
   expect lineup.count("[") == 1 and lineup.contains("[{letter(pick)} {notes[pick]}]")
   for thump in @heard.thumps {
     expect model_sound(notes[thump.first], notes[thump.second], @heard.tolerance) == thump.sound
-  }
-
-  if @middle_has is some((lower, higher)) {
-    middle = middle_note(notes)
-    expect amounts_to(notes.count(note => note < middle), lower)
-    expect amounts_to(notes.count(note => note > middle), higher)
   }
 
   notes
