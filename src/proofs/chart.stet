@@ -28,6 +28,7 @@ pub proof fn misses_no_ranking(chart: Chart, notes: [Int], a: Melon, b: Melon) {
   claim (chart.rank(a, b) is :above | :level | :at_least) == always_ranks(chart, a, b, :at_least)
   claim (chart.rank(a, b) is :below | :level | :at_most) == always_ranks(chart, a, b, :at_most)
 
+  // The chart reads a ranking from these four leads, and it misses none of them.
   misses_no_lead(chart, notes, a, b, 1)
   misses_no_lead(chart, notes, a, b, 0)
   misses_no_lead(chart, notes, b, a, 1)
@@ -47,6 +48,7 @@ pub proof fn misses_no_sound(chart: Chart, notes: [Int], a: Melon, b: Melon, sou
   require 0 <= a < chart.size, 0 <= b < chart.size, chart.is_fit_by(notes)
   claim (chart.known_sound(a, b) == sound) == always_sounds(chart, a, b, sound)
 
+  // The chart reads a sound from these four leads, and it misses none of them.
   misses_no_lead(chart, notes, a, b, chart.tolerance + 1)
   misses_no_lead(chart, notes, a, b, -chart.tolerance)
   misses_no_lead(chart, notes, b, a, chart.tolerance + 1)
